@@ -1,0 +1,16 @@
+# Notes
+
+## Open questions about the spec
+- **Is a sample's distance an odometer reading, or the distance since the last sample?** It's taken as the distance since the last one, so a caller keeps no running total.
+- **What becomes of a sample that's pushed with a distance of 0?** It's dropped. Storing it would move the followers near the head, which standing still must never do. A change on the spot that followers should see is a jump.
+- **Does "beyond what's kept" mean the head or the farthest follower?** The farthest follower, or else backing up could leave it nowhere. So a trail that hasn't reached that follower yet can't back up at all.
+- **Where is a follower that the trail hasn't reached yet?** It has no reading. The package doesn't guess a place for it.
+
+## Rules that must always hold
+1. A follower goes exactly where its leader went, whatever the leader's speed, forward and backward.
+2. Standing still never changes where a follower is.
+3. No reading blends samples from opposite sides of a jump.
+4. Trimming always keeps enough for the farthest follower plus the declared reversing allowance.
+5. Backing up beyond what's kept is refused, and a refusal changes nothing.
+6. A follower that's on the trail never falls off it because the leader moved.
+7. History that nobody can reach is let go, however long the leader runs, idles or jumps.
