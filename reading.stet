@@ -1,0 +1,13 @@
+// What a trail answers when it's asked about a place, and the numbers that it's measured in.
+
+// A whole number of the caller's own units. The limit lets a follower's distance and a reversing
+// allowance add up in an Int. It doesn't limit how far a leader travels in all.
+pub type Distance = Int where 0 <= it < 1 << 62
+
+// A place on the trail, which is `fraction` of the way from `behind` to `ahead`. Where there's
+// nothing to blend, both are the same sample. They're borrowed from the trail, and not copied.
+pub data Reading<T> { behind: read T, ahead: read T, fraction: Fraction }
+
+// An exact fraction that's at least 0 and less than 1. It isn't reduced: the denominator is the
+// distance between a reading's two samples, and the numerator is how much of that is covered.
+pub data Fraction { numerator: Distance, denominator: Distance } where numerator < denominator
