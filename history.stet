@@ -2,23 +2,65 @@
 
 import ./reading { Distance, Fraction, Reading }
 
-// A sample, and where it is on the path. The odometer only counts up from the first sample, so it's
-// an i128, which no run is long enough to fill.
-type Mark<T: Owned> { sample: T, odometer: i128, span: Distance }
+// How the leader reached a mark from the one before it. Only a stretch may be blended, and it holds
+// the distance between its two samples. The first mark counts as a jump.
+type Link = stretch(Distance) | jump
+
+// A sample, and where it is on the path. The odometer counts from the first sample and is never
+// reset, so it's an i128, which no run is long enough to fill.
+//
+// If the leader backed up into a stretch, the odometer of the mark that ends it is the turning
+// point. The link keeps its full distance, so what's left of the stretch reads as it always did.
+type Mark<T: Owned> { sample: T, odometer: i128, link: Link }
 
 // The marks go from the oldest to the head. The path can be read up to `length` behind the head.
 pub type History<T: Owned> { marks: Deque<Mark<T>>, pub readonly length: Int }
 
 pub fn History.new(take start: T) -> History<T> {
-  History { marks: Deque.of([Mark { sample: start, odometer: 0, span: 0 }]), length: 0 }
+  History { marks: Deque.of([Mark { sample: start, odometer: 0, link: :jump }]), length: 0 }
 }
 
 // Moves the head forward to a sample. A sample that's no distance away is dropped, since storing it
 // would change the readings near the head.
 pub fn History.advance(edit self, take sample: T, distance: Distance) {
   if distance == 0 { return }
-  @marks.push_back(Mark { sample, odometer: @odometer() + distance, span: distance })
+  @marks.push_back(Mark { sample, odometer: @odometer() + distance, link: :stretch(distance) })
   @length += distance
+}
+
+// Moves the head to a sample that mustn't be blended with the ones before it.
+pub fn History.jump(edit self, take sample: T, distance: Distance) {
+  odometer = @odometer() + distance
+
+  // A landing that the leader never moved on from can't be read again. If it stayed, jumping on the
+  // spot would fill memory.
+  if distance == 0 and @marks[@marks.size - 1].link is :jump { _ = @marks.pop_back() }
+  @marks.push_back(Mark { sample, odometer, link: :jump })
+  @length += distance
+}
+
+// Moves the head back along the path, and forgets the part that it passed over.
+pub fn History.retract(edit self, take sample: T, distance: Distance) {
+  require distance <= @length
+
+  if distance == 0 { return }
+  target = @odometer() - distance
+  while @marks.size > 1 and @marks[@marks.size - 2].odometer >= target { _ = @marks.pop_back() }
+  @marks[@marks.size - 1].odometer = target
+  @length -= distance
+
+  // The sample may be anywhere, even beyond a jump that was just retracted, so it isn't blended
+  // with the older path.
+  @jump(sample, 0)
+}
+
+// Forgets whatever is more than `reach` behind the head.
+pub fn History.trim(edit self, reach: Int) {
+  require reach >= 0
+
+  @length = min(@length, reach)
+  tail = @odometer() - @length
+  while @marks.size > 1 and @marks[1].odometer <= tail { _ = @marks.pop_front() }
 }
 
 // Returns the place that's this far behind the head, or none if the path doesn't go there.
@@ -27,8 +69,8 @@ pub fn History.at(self, distance: Int) -> Reading<T>? {
   target = @odometer() - distance
   index = @last_mark_up_to(target)
   behind = @marks[index]
-  if @marks.get(index + 1) is some(ahead) {
-    fraction = Fraction { numerator: Int(target - behind.odometer), denominator: ahead.span }
+  if @marks.get(index + 1) is some(ahead) and ahead.link is :stretch(span) {
+    fraction = Fraction { numerator: Int(target - behind.odometer), denominator: span }
     return Reading { behind: behind.sample, ahead: ahead.sample, fraction }
   }
 

@@ -34,3 +34,103 @@ test "standing still changes no reading, even if the samples jitter" {
   expect shown(history.at(distance)) == shown(abc().at(distance))
   expect history.marks.size == 3
 }
+
+test "a jump of no distance is crossed at once, and never blended" {
+  var history = abc()
+  history.jump("x", 0)
+  expect shown(history.at(0)) == "x"
+  history.advance("y", 2)
+  expect shown(history.at(2)) == "x-y 0/2"
+  expect shown(history.at(3)) == "b-c 3/4"
+}
+
+test "along a jump that has a distance, readings wait at the takeoff" {
+  var history = abc()
+  history.jump("x", 3)
+  expect shown(history.at(0)) == "x"
+  expect shown(history.at(each(1, 2, 3))) == "c"
+  expect shown(history.at(4)) == "b-c 3/4"
+}
+
+test "jumping on the spot keeps only the last landing" {
+  var history = abc()
+  for n in 0..100 { history.jump("x{n}", 0) }
+  expect shown(history.at(0)) == "x99"
+  expect shown(history.at(1)) == "b-c 3/4"
+  expect history.marks.size == 4
+}
+
+test "a jump from the first sample replaces it" {
+  var history = History<Text>.new("a")
+  history.jump("x", 0)
+  expect shown(history.at(0)) == "x" and history.length == 0 and history.marks.size == 1
+}
+
+test "backing up into a stretch leaves the rest of it as it was" {
+  var history = abc()
+  history.retract("turn", 7)
+  expect history.length == 7
+  expect shown(history.at(0)) == "turn"
+  expect shown(history.at(1)) == "a-b 6/10"
+}
+
+test "after backing up, the path goes on from the turning point" {
+  var history = abc()
+  history.retract("turn", 7)
+  history.advance("d", 5)
+  expect shown(history.at(1)) == "turn-d 4/5"
+  expect shown(history.at(5)) == "turn-d 0/5"
+  expect shown(history.at(6)) == "a-b 6/10"
+}
+
+test "backing up exactly to a sample, or to the start" {
+  var history = abc()
+  history.retract("at b", 4)
+  expect shown(history.at(0)) == "at b" and shown(history.at(1)) == "a-b 9/10"
+  history.retract("at a", 10)
+  expect shown(history.at(0)) == "at a" and history.at(1) is none and history.marks.size == 1
+}
+
+test "backing up over a jump doesn't blend the far side with the near side" {
+  var history = abc()
+  history.jump("x", 0)
+  history.advance("y", 2)
+  history.retract("still near x", 3)
+  expect shown(history.at(0)) == "still near x"
+  expect shown(history.at(1)) == "b-c 2/4"
+}
+
+test "backing up by nothing is standing still" {
+  var history = abc()
+  history.retract("jitter", 0)
+  expect shown(history.at(0)) == "c"
+}
+
+test "shunting back and forth needs no more memory" {
+  var history = abc()
+  for _ in 0..100 {
+    history.retract("back", 3)
+    history.advance("forth", 3)
+  }
+
+  expect history.marks.size == 5
+}
+
+test "trimming keeps the readings within reach, and no others" {
+  var history = abc()
+  reach = each(0..=15)
+  history.trim(reach)
+  distance = each(0..=15)
+  expect shown(history.at(distance))
+    == if distance <= reach { shown(abc().at(distance)) } else { "none" }
+}
+
+test "trimming drops a sample as soon as no reading needs it" {
+  var history = abc()
+  history.trim(5)
+  expect history.marks.size == 3
+  history.trim(4)
+  expect history.marks.size == 2
+  history.trim(0)
+  expect history.marks.size == 1
+}
