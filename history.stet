@@ -13,8 +13,9 @@ type Link = stretch(Distance) | jump
 // point. The link keeps its full distance, so what's left of the stretch reads as it always did.
 type Mark<T: Owned> { sample: T, odometer: i128, link: Link }
 
-// The marks go from the oldest to the head. The path can be read up to `length` behind the head.
-pub type History<T: Owned> { marks: Deque<Mark<T>>, pub readonly length: Int }
+// The marks go from the oldest to the head. The path can be read up to `length` behind the head,
+// which may be too much for an Int until the path is trimmed.
+pub type History<T: Owned> { marks: Deque<Mark<T>>, pub readonly length: i128 }
 
 pub fn History.new(take start: T) -> History<T> {
   History { marks: Deque.of([Mark { sample: start, odometer: 0, link: :jump }]), length: 0 }
