@@ -3,7 +3,7 @@
 import ./reading { Distance, Fraction, Reading }
 
 // How the leader reached a mark from the one before it. Only a stretch may be blended, and it holds
-// the distance between its two samples. The first mark counts as a jump.
+// the distance between its two samples.
 type Link = stretch(Distance) | jump
 
 // A sample, and where it is on the path. The odometer counts from the first sample and is never
@@ -38,6 +38,7 @@ pub fn History.jump(edit self, take sample: T, distance: Distance) {
   if distance == 0 and @marks[@marks.size - 1].link is :jump { _ = @marks.pop_back() }
   @marks.push_back(Mark { sample, odometer, link: :jump })
   @length += distance
+  @drop_marks_behind_tail()
 }
 
 // Moves the head back along the path, and forgets the part that it passed over.
@@ -60,6 +61,11 @@ pub fn History.trim(edit self, reach: Int) {
   require reach >= 0
 
   @length = min(@length, reach)
+  @drop_marks_behind_tail()
+}
+
+// The newest mark that isn't ahead of the tail stays, since the tail's reading needs it.
+fn History.drop_marks_behind_tail(edit self) {
   tail = @odometer() - @length
   while @marks.size > 1 and @marks[1].odometer <= tail { _ = @marks.pop_front() }
 }

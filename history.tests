@@ -134,3 +134,34 @@ test "trimming drops a sample as soon as no reading needs it" {
   history.trim(0)
   expect history.marks.size == 1
 }
+
+type Short = Int where 0 <= it <= 3
+type Move = advance(Short) | jump(Short) | retract(Short) | trim(Short)
+
+test "every sample that's kept shows in some reading" (moves: List<Move>) {
+  var history = History<Int>.new(-1)
+  for sample, move in moves {
+    match move {
+      :advance(distance) => history.advance(sample, distance)
+      :jump(distance) => history.jump(sample, distance)
+      :retract(distance) => if distance <= history.length { history.retract(sample, distance) }
+      :trim(reach) => history.trim(reach)
+    }
+
+    var readable = Set<Int>()
+    for distance in 0..=Int(history.length) {
+      found = try history.at(distance)
+      readable.add(found.behind)
+      readable.add(found.ahead)
+    }
+
+    expect history.marks.size == readable.size
+  }
+}
+
+test "backing up to the tail leaves only the head" {
+  var history = abc()
+  history.trim(each(4, 6))
+  history.retract("turn", Int(history.length))
+  expect history.marks.size == 1
+}

@@ -1,0 +1,138 @@
+// Runs generated journeys through the public interface, and compares the trail with a model that
+// shares none of its code.
+import random
+import trail { Follower, NoRoom, Reading, Trail, UnknownFollower }
+
+type Short = Int where 0 <= it <= 9
+type Pick = Int where 0 <= it <= 3
+
+type Step =
+  | push(Short)
+  | jump(Short)
+  | back_up(Short)
+  | add(Short)
+  | move(Pick, Short)
+  | remove(Pick)
+
+// The two samples, and the numerator and denominator.
+type Place = (Int, Int, Int, Int)
+
+// The model writes down the place at every unit of distance, with the head last. A removed
+// follower's distance is none.
+type Model { places: List<Place>, distances: List<Int?>, allowance: Int }
+
+fn Model.farthest(self) -> Int { @distances.filter_map(distance => distance).max() else 0 }
+
+fn Model.room(self) -> Int { max(@places.size - 1 - @farthest(), 0) }
+
+fn Model.at(self, distance: Int) -> Place? { @places.get(@places.size - 1 - distance) }
+
+fn Model.go_forward(edit self, sample: Int, distance: Int, is_jump: Bool) {
+  (head, _, _, _) = @places.pop() else panic("there's always a head")
+  for covered in 0..distance {
+    @places.push(if is_jump { (head, head, 0, 1) } else { (head, sample, covered, distance) })
+  }
+
+  @places.push((sample, sample, 0, 1))
+  while @places.size - 1 > @farthest() + @allowance { _ = @places.remove(0) }
+}
+
+fn Model.go_back(edit self, sample: Int, distance: Int) {
+  @places.truncate(@places.size - 1 - distance)
+  @places.push((sample, sample, 0, 1))
+}
+
+fn place_of(found: Reading<Int>?) -> Place? {
+  Reading { behind, ahead, fraction } = try found
+  (behind, ahead, fraction.numerator, fraction.denominator)
+}
+
+fn compare(allowance: Int, steps: [Step]) {
+  var real = Trail<Int>.new(-1, allowance), followers = List<Follower>()
+  var model = Model { places: [(-1, -1, 0, 1)], distances: [], allowance }
+
+  // Each step's number is its sample, so no two samples are alike.
+  for sample, step in steps {
+    match step {
+      :push(distance) => {
+        real.push(sample, distance)
+        if distance > 0 { model.go_forward(sample, distance, is_jump: false) }
+      }
+      :jump(distance) => {
+        real.jump(sample, distance)
+        model.go_forward(sample, distance, is_jump: true)
+      }
+      :back_up(distance) => if distance > model.room() {
+        expect real.back_up(sample, distance) fails NoRoom { .. }
+      } else {
+        real.back_up(sample, distance)
+        if distance > 0 { model.go_back(sample, distance) }
+      }
+      :add(distance) => {
+        followers.push(real.add_follower(distance))
+        model.distances.push(distance)
+      }
+      :move(pick, distance) => if followers.get(pick) is some(follower) {
+        if model.distances[pick] is none {
+          expect real.move_follower(follower, distance) fails UnknownFollower {}
+        } else {
+          real.move_follower(follower, distance)
+          model.distances[pick] = distance
+        }
+      }
+      :remove(pick) => if followers.get(pick) is some(follower) {
+        if model.distances[pick] is none {
+          expect real.remove_follower(follower) fails UnknownFollower {}
+        } else {
+          real.remove_follower(follower)
+          model.distances[pick] = none
+        }
+      }
+    }
+
+    expect real.length() == model.places.size - 1 and real.room_to_back_up() == model.room()
+    for distance in -1..=model.places.size {
+      expect place_of(real.at(distance)) == model.at(distance)
+    }
+
+    for index, follower in followers {
+      expected = if model.distances[index] is some(distance) { model.at(distance) } else { none }
+      expect place_of(real.locate(follower)) == expected
+    }
+  }
+}
+
+test "a trail agrees with a list of every place" (allowance: Short, steps: List<Step>) {
+  compare(allowance, steps)
+}
+
+const moves: List<Step> = [
+  :push(0),
+  :push(1),
+  :push(3),
+  :jump(0),
+  :jump(2),
+  :back_up(1),
+  :back_up(2),
+  :back_up(3),
+]
+
+test "and does so for every sequence of four small moves" {
+  steps: List<Step> = [:add(1), :push(2), each(moves), each(moves), each(moves), each(moves)]
+  compare(4, steps)
+}
+
+// Generated lists are too short to keep hundreds of samples, or to go round the deque's memory.
+test "and on a long journey with a long train" {
+  var rng = random.new(7), steps = List<Step>()
+  for _ in 0..2000 {
+    distance = rng.below(4)
+    steps.push(match rng.below(10) {
+      0 => :jump(distance)
+      1 | 2 => :back_up(distance)
+      else => :push(distance)
+    })
+  }
+
+  compare(300, steps)
+}
