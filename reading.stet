@@ -11,3 +11,12 @@ pub data Reading<T> { behind: read T, ahead: read T, fraction: Fraction }
 // An exact fraction that's at least 0 and less than 1. It isn't reduced: the denominator is the
 // distance between a reading's two samples, and the numerator is how much of that is covered.
 pub data Fraction { numerator: Distance, denominator: Distance } where numerator < denominator
+
+// Returns the fraction as a float, for blending floats. That may round it, even up to 1.
+pub fn Fraction.to_float(self) -> F64 { F64(@numerator) / F64(@denominator) }
+
+// Returns the whole number that's this fraction of the way from `start` to `end`, rounded down. It
+// can't overflow, whatever the two are.
+pub fn Fraction.between(self, start: Int, end: Int) -> Int {
+  Int(start + ((i128(end) - start) * @numerator).floor_div(@denominator))
+}
