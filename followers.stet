@@ -15,12 +15,20 @@ pub type Followers {
   by_distance: SortedMap<(Int, Int), ()>,
   next_id: Int,
 }
+  claim @by_distance.is_valid()
+  claim every id, distance in @distances { id < @next_id and @by_distance.has((distance, id)) }
+  claim every entry in @by_distance.entries() { @distances.get(entry.key.1) == entry.key.0 }
 
 pub fn Followers.new() -> Followers {
+  claim every follower: Follower { result.distance_of(follower) is none }
+
   Followers { distances: Map(), by_distance: SortedMap.new(), next_id: 0 }
 }
 
 pub fn Followers.add(edit self, distance: Distance) -> Follower {
+  claim (old self).distance_of(result) is none and @distance_of(result) == distance
+  claim @differs_only_in(result, old self)
+
   id = @next_id
   @next_id += 1
   @distances[id] = distance
@@ -30,6 +38,10 @@ pub fn Followers.add(edit self, distance: Distance) -> Follower {
 
 // Returns false if there's no such follower.
 pub fn Followers.move(edit self, follower: Follower, distance: Distance) -> Bool {
+  claim result == ((old self).distance_of(follower) is not none)
+  claim if result { @distance_of(follower) == distance } else { identical(self, old self) }
+  claim @differs_only_in(follower, old self)
+
   previous = @distance_of(follower) else return false
   @distances[follower.id] = distance
   _ = @by_distance.remove((previous, follower.id))
@@ -39,6 +51,10 @@ pub fn Followers.move(edit self, follower: Follower, distance: Distance) -> Bool
 
 // Returns false if there's no such follower.
 pub fn Followers.remove(edit self, follower: Follower) -> Bool {
+  claim result == ((old self).distance_of(follower) is not none)
+  claim @distance_of(follower) is none
+  claim @differs_only_in(follower, old self)
+
   distance = @distances.swap_remove(follower.id) else return false
   _ = @by_distance.remove((distance, follower.id))
   true
@@ -48,5 +64,16 @@ pub fn Followers.distance_of(self, follower: Follower) -> Distance? { @distances
 
 // Returns the farthest follower's distance, or 0 if there are no followers.
 pub fn Followers.farthest(self) -> Distance {
-  if @by_distance.last() is some(entry) { entry.key.0 } else { 0 }
+  claim every follower: Follower { (@distance_of(follower) else 0) <= result }
+  claim result == 0 or any follower: Follower { @distance_of(follower) == result }
+
+  entry = @by_distance.last() else return 0
+  prove @distance_of(Follower { id: entry.key.1 }) == entry.key.0
+  entry.key.0
+}
+
+pub spec fn Followers.differs_only_in(self, follower: Follower, before: Followers) -> Bool {
+  every other: Follower {
+    other == follower or @distance_of(other) == before.distance_of(other)
+  }
 }

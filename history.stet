@@ -1,6 +1,6 @@
 // The path that a leader took, read by distance behind its head. It knows nothing of followers.
 
-import ./reading { Distance, Fraction, Reading }
+import ./reading { Distance, Fraction, Reading, is_between, is_on }
 
 // How the leader reached a mark from the one before it. Only a stretch may be blended, and it holds
 // the distance between its two samples.
@@ -16,14 +16,27 @@ type Mark<T: Owned> { sample: T, odometer: i128, link: Link }
 // The marks go from the oldest to the head. The path can be read up to `length` behind the head,
 // which may be too much for an Int until the path is trimmed.
 pub type History<T: Owned> { marks: Deque<Mark<T>>, pub readonly length: i128 }
+  claim @marks.size > 0 and @length >= 0
+  claim 0 <= @marks[0].odometer <= @marks[@marks.size - 1].odometer - @length
+  claim is_in_order(@marks.items())
 
 pub fn History.new(take start: T) -> History<T> {
+  claim result.length == 0 and identical(result.head(), old start)
+
   History { marks: Deque.of([Mark { sample: start, odometer: 0, link: :jump }]), length: 0 }
 }
 
 // Moves the head forward to a sample. A sample that's no distance away is dropped, since storing it
 // would change the readings near the head.
 pub fn History.advance(edit self, take sample: T, distance: Distance) {
+  claim @length == old @length + distance
+  claim if distance == 0 { identical(self, old self) } else { identical(@head(), old sample) }
+  claim every back in 1..=distance {
+    is_between(@at(back), (old self).head(), old sample, distance - back, distance)
+  }
+
+  claim @is_shifted(old self, distance)
+
   if distance == 0 { return }
   @marks.push_back(Mark { sample, odometer: @odometer() + distance, link: :stretch(distance) })
   @length += distance
@@ -31,6 +44,10 @@ pub fn History.advance(edit self, take sample: T, distance: Distance) {
 
 // Moves the head to a sample that mustn't be blended with the ones before it.
 pub fn History.jump(edit self, take sample: T, distance: Distance) {
+  claim @length == old @length + distance and identical(@head(), old sample)
+  claim every back in 1..=distance { is_on(@at(back), (old self).head()) }
+  claim @is_shifted(old self, distance)
+
   odometer = @odometer() + distance
 
   // A landing that the leader never moved on from can't be read again. If it stayed, jumping on the
@@ -45,9 +62,19 @@ pub fn History.jump(edit self, take sample: T, distance: Distance) {
 pub fn History.retract(edit self, take sample: T, distance: Distance) {
   require distance <= @length
 
+  claim @length == old @length - distance
+  claim if distance == 0 { identical(self, old self) } else { identical(@head(), old sample) }
+  claim @is_shifted(old self, -distance)
+
   if distance == 0 { return }
   target = @odometer() - distance
-  while @marks.size > 1 and @marks[@marks.size - 2].odometer >= target { _ = @marks.pop_back() }
+  while @marks.size > 1 and @marks[@marks.size - 2].odometer >= target {
+    invariant 0 < @marks.size <= old @marks.size and @marks[@marks.size - 1].odometer >= target
+    invariant identical(@marks.items(), (old @marks.items())[..@marks.size])
+
+    _ = @marks.pop_back()
+  }
+
   @marks[@marks.size - 1].odometer = target
   @length -= distance
 
@@ -60,18 +87,27 @@ pub fn History.retract(edit self, take sample: T, distance: Distance) {
 pub fn History.trim(edit self, reach: Int) {
   require reach >= 0
 
+  claim @length == min(old @length, reach) and identical(@head(), (old self).head())
+  claim @is_shifted(old self, 0)
+
   @length = min(@length, reach)
   @drop_marks_behind_tail()
 }
 
 // The newest mark that isn't ahead of the tail stays, since the tail's reading needs it.
 fn History.drop_marks_behind_tail(edit self) {
+  claim @length == old @length and identical(@head(), (old self).head())
+  claim @is_shifted(old self, 0)
+
   tail = @odometer() - @length
   while @marks.size > 1 and @marks[1].odometer <= tail { _ = @marks.pop_front() }
 }
 
 // Returns the place that's this far behind the head, or none if the path doesn't go there.
 pub fn History.at(self, distance: Int) -> Reading<T>? {
+  claim (result is not none) == (0 <= distance <= @length)
+  claim if distance == 0 { is_on(result, @head()) }
+
   if not 0 <= distance <= @length { return none }
   target = @odometer() - distance
   index = @last_mark_up_to(target)
@@ -92,6 +128,11 @@ fn History.odometer(self) -> i128 { @marks[@marks.size - 1].odometer }
 
 // Returns the index of the newest mark that isn't ahead of the target.
 fn History.last_mark_up_to(self, target: i128) -> Int {
+  require @marks[0].odometer <= target
+
+  claim 0 <= result < @marks.size and @marks[result].odometer <= target
+  claim result == @marks.size - 1 or target < @marks[result + 1].odometer
+
   var low = 0, high = @marks.size
   while high - low > 1 {
     middle = low + (high - low) / 2
@@ -99,4 +140,28 @@ fn History.last_mark_up_to(self, target: i128) -> Int {
   }
 
   low
+}
+
+// The claims above are written in terms of these definitions, which are never compiled.
+
+pub spec fn History.head(self) -> T { @marks[@marks.size - 1].sample }
+
+// Whether the path that both histories have reads the same, once the head's move is allowed for.
+// Neither head counts, since a jump or a turn replaces it.
+pub spec fn History.is_shifted(self, before: History<T>, moved: Int) -> Bool {
+  every back: Int {
+    if max(moved, 0) < back <= @length and max(back, back - moved) <= Int.max_value() {
+      identical(@at(back), before.at(back - moved))
+    }
+  }
+}
+
+// Whether the odometers never go down, and no stretch covers more than its distance.
+spec fn is_in_order<T: Owned>(marks: [Mark<T>]) -> Bool {
+  (every j in 0..marks.size {
+    every i in 0..j { marks[i].odometer <= marks[j].odometer }
+  })
+    and every i in 1..marks.size {
+      if marks[i].link is :stretch(span) { marks[i].odometer - marks[i - 1].odometer <= span }
+    }
 }

@@ -18,5 +18,30 @@ pub fn Fraction.to_float(self) -> F64 { F64(@numerator) / F64(@denominator) }
 // Returns the whole number that's this fraction of the way from `start` to `end`, rounded down. It
 // can't overflow, whatever the two are.
 pub fn Fraction.between(self, start: Int, end: Int) -> Int {
+  spec exact = start * @denominator + (end - start) * @numerator
+
+  claim result * @denominator <= exact < (result + 1) * @denominator
+  claim min(start, end) <= result <= max(start, end)
+
   Int(start + ((i128(end) - start) * @numerator).floor_div(@denominator))
+}
+
+// Whether a place is exactly on one sample, with nothing to blend.
+pub spec fn is_on<T: Owned>(place: Reading<T>?, sample: T) -> Bool {
+  is_between(place, sample, sample, 0, 1)
+}
+
+// Whether a place is `covered` of the way along a stretch of `span` between two samples.
+pub spec fn is_between<T: Owned>(
+  place: Reading<T>?,
+  behind: T,
+  ahead: T,
+  covered: Int,
+  span: Int,
+) -> Bool {
+  place is some(found)
+    and identical(found.behind, behind)
+    and identical(found.ahead, ahead)
+    and found.fraction.numerator == covered
+    and found.fraction.denominator == span
 }
