@@ -8,7 +8,7 @@ pub module
 
 import ./followers { Followers }
 import ./history { History }
-import ./reading
+import ./reading { is_between, is_on }
 
 pub type Distance = reading.Distance
 pub type Follower = followers.Follower
@@ -20,6 +20,7 @@ pub type Trail<T: Owned> {
   followers: Followers,
   pub readonly allowance: Distance,
 }
+  claim @history.length <= Int.max_value()
 
 // The leader was asked to back up by `distance`, and there was only `room` for less.
 pub data NoRoom { distance: Distance, room: Int }
@@ -39,27 +40,53 @@ UnknownFollower is Shown {
 // Starts a trail at the leader's first sample. The allowance is how far the leader may need to back
 // up, which is how much history is kept behind the farthest follower.
 pub fn Trail.new(take start: T, allowance: Distance = 0) -> Trail<T> {
+  claim result.length() == 0 and result.allowance == allowance
+  claim identical(result.head(), old start)
+  claim every follower: Follower { result.distance_of(follower) is none }
+
   Trail { history: History.new(start), followers: Followers.new(), allowance }
 }
 
 // Records that the leader went `distance` forward, and is now at `sample`. A distance of 0 is a
 // stop, which changes nothing, so its sample is dropped.
 pub fn Trail.push(edit self, take sample: T, distance: Distance) {
+  claim if distance == 0 {
+    identical(self, old self)
+  } else {
+    @went_forward(old self, distance) and identical(@head(), old sample)
+  }
+
+  claim every back in 1..=min(distance, @length()) {
+    is_between(@at(back), (old self).head(), old sample, distance - back, distance)
+  }
+
   if distance == 0 { return }
+  reach = @reach()
   @history.advance(sample, distance)
-  @history.trim(@reach())
+  @history.trim(reach)
 }
 
 // Records that the leader jumped to `sample`, which will never be blended with an earlier one. If
 // the jump counts as some distance, each follower waits that long at the takeoff.
 pub fn Trail.jump(edit self, take sample: T, distance: Distance = 0) {
+  claim @went_forward(old self, distance) and identical(@head(), old sample)
+  claim every back in 1..=min(distance, @length()) { is_on(@at(back), (old self).head()) }
+
+  reach = @reach()
   @history.jump(sample, distance)
-  @history.trim(@reach())
+  @history.trim(reach)
 }
 
 // Records that the leader went `distance` backward, and is now at `sample`. The followers go back
 // the way they came. It fails, and changes nothing, if that's more than room_to_back_up().
 pub fn Trail.back_up(edit self, take sample: T, distance: Distance) fails NoRoom {
+  claim fails == (distance > (old self).room_to_back_up())
+  claim if fails or distance == 0 {
+    identical(self, old self)
+  } else {
+    @went_back(old self, distance) and identical(@head(), old sample)
+  }
+
   room = @room_to_back_up()
   if distance > room { fail NoRoom { distance, room } }
   @history.retract(sample, distance)
@@ -72,24 +99,49 @@ pub fn Trail.room_to_back_up(self) -> Int { max(@length() - @followers.farthest(
 pub fn Trail.length(self) -> Int { Int(@history.length) }
 
 // Returns the place that's `distance` behind the head, or none if that's outside 0 to length().
-pub fn Trail.at(self, distance: Int) -> Reading<T>? { @history.at(distance) }
+pub fn Trail.at(self, distance: Int) -> Reading<T>? {
+  claim (result is not none) == (0 <= distance <= @length())
+  claim if distance == 0 { is_on(result, @head()) }
+
+  @history.at(distance)
+}
 
 // Returns where a follower is, or none if the trail doesn't reach it yet or it has been removed.
-pub fn Trail.locate(self, follower: Follower) -> Reading<T>? { @at(try @distance_of(follower)) }
+pub fn Trail.locate(self, follower: Follower) -> Reading<T>? {
+  claim if @distance_of(follower) is some(distance) {
+    identical(result, @at(distance))
+  } else {
+    result is none
+  }
+
+  @at(try @distance_of(follower))
+}
 
 // Registers a follower. Trimmed history doesn't come back, so one that's farther than length() has
 // no reading until the leader has gone the difference.
-pub fn Trail.add_follower(edit self, distance: Distance) -> Follower { @followers.add(distance) }
+pub fn Trail.add_follower(edit self, distance: Distance) -> Follower {
+  claim (old self).distance_of(result) is none and @distance_of(result) == distance
+  claim @differs_only_in(result, old self)
+
+  @followers.add(distance)
+}
 
 // Changes how far behind the head a follower is.
 pub fn Trail.move_follower(edit self, follower: Follower, distance: Distance)
     fails UnknownFollower {
+  claim fails == ((old self).distance_of(follower) is none)
+  claim if succeeds { @distance_of(follower) == distance } else { identical(self, old self) }
+  claim @differs_only_in(follower, old self)
+
   if not @followers.move(follower, distance) { fail UnknownFollower {} }
 }
 
 // Removes a follower. The history that only it needed is kept until the leader next goes forward or
 // jumps, so another can take its place.
 pub fn Trail.remove_follower(edit self, follower: Follower) fails UnknownFollower {
+  claim fails == ((old self).distance_of(follower) is none)
+  claim @distance_of(follower) is none and @differs_only_in(follower, old self)
+
   if not @followers.remove(follower) { fail UnknownFollower {} }
 }
 
@@ -98,3 +150,33 @@ pub fn Trail.distance_of(self, follower: Follower) -> Distance? { @followers.dis
 
 // Returns how much history trimming has to keep.
 fn Trail.reach(self) -> Int { @followers.farthest() + @allowance }
+
+// The claims above are written in terms of these definitions, which are never compiled.
+
+// The sample that the leader is at.
+pub spec fn Trail.head(self) -> T { @history.head() }
+
+// Whether the old path is `distance` farther behind the head, and is kept for just as far as the
+// farthest follower plus the allowance.
+pub spec fn Trail.went_forward(self, before: Trail<T>, distance: Int) -> Bool {
+  @length() == min(before.length() + distance, before.followers.farthest() + before.allowance)
+    and @is_shifted(before, distance)
+}
+
+// Whether the old path is `distance` nearer to the head, and none was lost from its tail.
+pub spec fn Trail.went_back(self, before: Trail<T>, distance: Int) -> Bool {
+  @length() == before.length() - distance and @is_shifted(before, -distance)
+}
+
+spec fn Trail.is_shifted(self, before: Trail<T>, moved: Int) -> Bool {
+  @history.is_shifted(before.history, moved)
+    and identical(@followers, before.followers)
+    and @allowance == before.allowance
+}
+
+// Whether the path, the allowance and all the other followers are as they were.
+pub spec fn Trail.differs_only_in(self, follower: Follower, before: Trail<T>) -> Bool {
+  @followers.differs_only_in(follower, before.followers)
+    and identical(@history, before.history)
+    and @allowance == before.allowance
+}
