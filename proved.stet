@@ -1,0 +1,114 @@
+// The harms that must never happen, in terms of what a caller sees. This file is only here for its
+// proofs, and the package's users can't import it.
+import ./trail { Distance, Follower, Trail }
+
+pub type Move = push(Distance) | jump(Distance) | back_up(Distance)
+
+// Makes a move, or leaves it out if it's refused.
+fn make(edit trail: Trail<Int>, move: Move, sample: Int) {
+  match move {
+    :push(distance) => trail.push(sample, distance)
+    :jump(distance) => trail.jump(sample, distance)
+    :back_up(distance) => trail.back_up(sample, distance) catch _ {}
+  }
+}
+
+pub fn standing_still_moves_nobody(edit trail: Trail<Int>, samples: [Int]) {
+  claim succeeds
+  claim every follower: Follower {
+    identical(trail.locate(follower), (old trail).locate(follower))
+  }
+
+  for sample in samples {
+    invariant identical(trail, old trail)
+
+    trail.push(sample, 0)
+    trail.back_up(sample, 0)
+  }
+}
+
+pub fn nobody_falls_off(edit trail: Trail<Int>, follower: Follower, moves: [(Move, Int)]) {
+  require trail.locate(follower) is not none
+
+  claim trail.locate(follower) is not none
+
+  for (move, sample) in moves {
+    invariant trail.locate(follower) is not none
+
+    make(edit trail, move, sample)
+  }
+}
+
+// The leader goes far enough that every follower is the allowance past the tail. Whatever that
+// trims, it can then back up by the whole allowance, in any number of pieces.
+pub fn the_allowance_is_there(edit trail: Trail<Int>, distance: Distance, pieces: [Distance]) {
+  proved require trail.allowance <= trail.length() + distance
+  proved require every follower: Follower {
+    (trail.distance_of(follower) else 0) + trail.allowance <= trail.length() + distance
+  }
+
+  claim if pieces.sum() <= old trail.allowance { succeeds }
+
+  trail.push(0, distance)
+  for done, piece in pieces {
+    invariant trail.room_to_back_up() >= old trail.allowance - pieces[..done].sum()
+
+    trail.back_up(0, piece)
+  }
+}
+
+// Each sample counts the jumps before it, so a reading across a jump would have two that differ.
+// The leader needn't go back through a jump when it backs up past one.
+pub fn no_jump_is_blended(take trail: Trail<Int>, moves: [Move]) -> Trail<Int> {
+  proved require trail.length() == 0 and trail.head() == 0
+
+  claim never_blends(result)
+
+  var jumps = 0
+  for move in moves {
+    invariant never_blends(trail) and trail.head() == jumps
+
+    if move is :jump(_) { jumps += 1 }
+    make(edit trail, move, jumps)
+  }
+
+  trail
+}
+
+spec fn never_blends(trail: Trail<Int>) -> Bool {
+  every back in 0..=trail.length() {
+    trail.at(back) is some(place) and place.behind == place.ahead
+  }
+}
+
+// The leader goes up and down a line at any speeds, and each sample is its position. Every reading
+// then blends to exactly the leader's position, less the distance that was asked for.
+pub fn readings_are_exact(take trail: Trail<Int>, speeds: [Int]) -> Trail<Int> {
+  proved require trail.length() == 0 and trail.head() == 0
+
+  claim is_exact(result)
+
+  var position = 0
+  for speed in speeds {
+    invariant is_exact(trail) and trail.head() == position
+
+    if speed >= 0 {
+      trail.push(position + speed, speed)
+    } else {
+      trail.back_up(position + speed, -speed) catch _ { continue }
+    }
+
+    position += speed
+  }
+
+  trail
+}
+
+spec fn is_exact(trail: Trail<Int>) -> Bool {
+  every back in 0..=trail.length() {
+    trail.at(back) is some(place)
+      and place.behind + place.fraction.numerator == trail.head() - back
+      and (place.fraction.numerator == 0
+        or place.ahead - place.behind == place.fraction.denominator)
+  }
+}
