@@ -6,6 +6,8 @@
 
 pub module
 
+must only panic explicitly
+
 import ./followers { Followers }
 import ./history { History }
 import ./reading { is_between, is_on }
@@ -93,7 +95,17 @@ pub fn Trail.back_up(edit self, take sample: T, distance: Distance) fails NoRoom
 }
 
 // Returns how far the leader can back up before the farthest follower would leave the trail.
-pub fn Trail.room_to_back_up(self) -> Int { max(@length() - @followers.farthest(), 0) }
+pub fn Trail.room_to_back_up(self) -> Int {
+  claim 0 <= result <= @length()
+  claim result == 0
+    or every follower: Follower { (@distance_of(follower) else 0) + result <= @length() }
+
+  // Any more would leave the head or some follower off the trail.
+  claim result == @length()
+    or any follower: Follower { (@distance_of(follower) else 0) + result >= @length() }
+
+  max(@length() - @followers.farthest(), 0)
+}
 
 // Returns how far behind the head the trail can be read.
 pub fn Trail.length(self) -> Int { Int(@history.length) }
