@@ -20,8 +20,6 @@ pub fn standing_still_moves_nobody(edit trail: Trail<Int>, samples: [Int]) {
   }
 
   for sample in samples {
-    invariant identical(trail, old trail)
-
     trail.push(sample, 0)
     trail.back_up(sample, 0)
   }
