@@ -14,3 +14,12 @@
 5. Backing up beyond what's kept is refused, and a refusal changes nothing.
 6. A follower that's on the trail never falls off it because the leader moved.
 7. History that nobody can reach is let go, however long the leader runs, idles or jumps.
+
+## Other rules that a user would notice
+- The trail is cut at an exact distance, and not at a sample, so how far the leader can back up doesn't depend on how its samples were spaced.
+- Trimming happens only when the leader goes forward or jumps. Removing a follower, or moving it nearer, leaves its history there until then.
+- A follower may be added or moved beyond what's kept. It has no reading, and the leader can't back up, until the trail has grown to reach it.
+- The sample given to `back_up` is the new head, and is never blended with the older path. If it's off that path, followers step across to it at the turning point.
+- Backing up past a jump takes followers back through it, wherever the leader's own sample is.
+- Exactly on a sample, a reading has that sample as `behind`, the next as `ahead` and a numerator of 0, so a heading can still be worked out. At the head or a jump's takeoff there's no next.
+- Where a jump of no distance has its takeoff and landing at one place, the reading is the landing.
