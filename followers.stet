@@ -18,6 +18,7 @@ pub type Followers {
   claim @by_distance.is_valid()
   claim every id, distance in @distances { id < @next_id and @by_distance.has((distance, id)) }
   claim every entry in @by_distance.entries() { @distances.get(entry.key.1) == entry.key.0 }
+  claim every method { @remembers_names_of(old self) }
 
 pub fn Followers.new() -> Followers {
   claim every follower: Follower { result.distance_of(follower) is none }
@@ -27,6 +28,7 @@ pub fn Followers.new() -> Followers {
 
 pub fn Followers.add(edit self, distance: Distance) -> Follower {
   claim (old self).distance_of(result) is none and @distance_of(result) == distance
+  claim not (old self).has_named(result) and @has_named(result)
   claim @differs_only_in(result, old self)
 
   id = @next_id
@@ -70,6 +72,19 @@ pub fn Followers.farthest(self) -> Distance {
   entry = @by_distance.last() else return 0
   prove @distance_of(Follower { id: entry.key.1 }) == entry.key.0
   entry.key.0
+}
+
+// Whether this name has been given out, even if its follower has since been removed.
+pub spec fn Followers.has_named(self, follower: Follower) -> Bool { follower.id < @next_id }
+
+// Whether each name that was given out is still taken, and each one that was removed is still gone.
+pub spec fn Followers.remembers_names_of(self, before: Followers) -> Bool {
+  every follower: Follower {
+    if before.has_named(follower) {
+      @has_named(follower)
+        and if before.distance_of(follower) is none { @distance_of(follower) is none }
+    }
+  }
 }
 
 pub spec fn Followers.differs_only_in(self, follower: Follower, before: Followers) -> Bool {

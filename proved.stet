@@ -37,6 +37,27 @@ pub fn nobody_falls_off(edit trail: Trail<Int>, follower: Follower, moves: [(Mov
   }
 }
 
+pub type Change = lead(Move, Int) | add(Distance) | move(Follower, Distance) | remove(Follower)
+
+// Whatever happens after a follower is removed, its name never finds, moves or removes another.
+pub fn a_removed_follower_stays_gone(edit trail: Trail<Int>, gone: Follower, changes: [Change]) {
+  require trail.distance_of(gone) is not none
+
+  claim succeeds and trail.distance_of(gone) is none and trail.locate(gone) is none
+
+  trail.remove_follower(gone)
+  for change in changes {
+    invariant trail.has_named(gone) and trail.distance_of(gone) is none
+
+    match change {
+      :lead(move, sample) => make(edit trail, move, sample)
+      :add(distance) => _ = trail.add_follower(distance)
+      :move(follower, distance) => trail.move_follower(follower, distance) catch _ {}
+      :remove(follower) => trail.remove_follower(follower) catch _ {}
+    }
+  }
+}
+
 // The leader goes far enough that every follower is the allowance past the tail. Whatever that
 // trims, it can then back up by the whole allowance, in any number of pieces.
 pub fn the_allowance_is_there(edit trail: Trail<Int>, distance: Distance, pieces: [Distance]) {

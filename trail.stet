@@ -23,6 +23,7 @@ pub type Trail<T: Owned> {
   pub readonly allowance: Distance,
 }
   claim @history.length <= Int.max_value()
+  claim every method { @followers.remembers_names_of(old @followers) }
 
 // The leader was asked to back up by `distance`, and there was only `room` for less.
 pub data NoRoom { distance: Distance, room: Int }
@@ -133,6 +134,7 @@ pub fn Trail.locate(self, follower: Follower) -> Reading<T>? {
 // no reading until the leader has gone the difference.
 pub fn Trail.add_follower(edit self, distance: Distance) -> Follower {
   claim (old self).distance_of(result) is none and @distance_of(result) == distance
+  claim not (old self).has_named(result) and @has_named(result)
   claim @differs_only_in(result, old self)
 
   @followers.add(distance)
@@ -167,6 +169,9 @@ fn Trail.reach(self) -> Int { @followers.farthest() + @allowance }
 
 // The sample that the leader is at.
 pub spec fn Trail.head(self) -> T { @history.head() }
+
+// Whether this name has been given out, even if its follower has since been removed.
+pub spec fn Trail.has_named(self, follower: Follower) -> Bool { @followers.has_named(follower) }
 
 // Whether the old path is `distance` farther behind the head, and is kept for just as far as the
 // farthest follower plus the allowance.

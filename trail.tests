@@ -75,6 +75,17 @@ test "a follower can be moved, unless it has been removed" {
   expect trail.remove_follower(cart) fails UnknownFollower {}
 }
 
+test "a removed follower's name stays unknown, however many come and go" {
+  var trail = Trail<Int>.new(0), removed = List<Follower>()
+  if each(false, true) { _ = trail.add_follower(0) }  // Whether one follower stays throughout.
+  for _ in 0..300 {
+    cart = trail.add_follower(0)
+    expect removed.all(gone => gone != cart and trail.locate(gone) is none)
+    trail.remove_follower(cart)
+    removed.push(cart)
+  }
+}
+
 test "the largest distances work, and the leader's total can pass an Int's range" {
   largest = (1 << 62) - 1
   var trail = Trail<Int>.new(0, allowance: largest)
