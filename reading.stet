@@ -13,7 +13,15 @@ pub data Reading<T> { behind: read T, ahead: read T, fraction: Fraction }
 pub data Fraction { numerator: Distance, denominator: Distance } where numerator < denominator
 
 // Returns the fraction as a float, for blending floats. That may round it, even up to 1.
-pub fn Fraction.to_float(self) -> F64 { F64(@numerator) / F64(@denominator) }
+pub fn Fraction.to_float(self) -> F64 {
+  claim 0.0 <= result <= 1.0
+  claim (result == 0.0) == (@numerator == 0)
+
+  // Scaling it back up gives the distance that's covered, to within a few roundings of an F64.
+  claim (result * F64(@denominator) - F64(@numerator)).abs() <= 1e-15 * F64(@numerator)
+
+  F64(@numerator) / F64(@denominator)
+}
 
 // Returns the whole number that's this fraction of the way from `start` to `end`, rounded down. It
 // can't overflow, whatever the two are.
