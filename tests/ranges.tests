@@ -1,0 +1,38 @@
+// A distance that's out of range is a caller's bug, so it panics, and is never wrapped or clamped.
+import sim
+import tasks
+import trail { Trail }
+
+type Call = new | push | jump | back_up | add_follower | move_follower
+
+const largest = (1 << 62) - 1
+
+// Makes the call on a trail that has room to back up by any distance that's in range.
+fn make(call: Call, distance: Int) {
+  var path = Trail<Int>.new(0, allowance: largest)
+  cart = path.add_follower(0)
+  path.push(1, largest)
+  match call {
+    :new => _ = Trail<Int>.new(0, allowance: distance)
+    :push => path.push(2, distance)
+    :jump => path.jump(2, distance)
+    :back_up => path.back_up(2, distance)
+    :add_follower => _ = path.add_follower(distance)
+    :move_follower => path.move_follower(cart, distance)
+  }
+}
+
+test "every call takes a distance at either end of the range" {
+  expect make(each(Call.all), each(0, largest)) succeeds
+}
+
+test "every call panics at a distance that's out of range" {
+  call = each(Call.all)
+  distance = each(Int.min_value(), -1, largest + 1, Int.max_value())
+  sim.allow_panics(1)
+  expect tasks.isolated(() => make(call, distance)) fails tasks.StopReport { reason: :panic, .. }
+}
+
+test "but reading at such a distance just finds nothing" {
+  expect Trail<Int>.new(0).at(each(Int.min_value(), -1, largest + 1, Int.max_value())) is none
+}
