@@ -1,0 +1,83 @@
+// The trail asks nothing of a sample's type but that it owns its data and can be dropped.
+import trail { Trail }
+
+port Bin {
+  add(id: Int)
+}
+
+type OpenBin {}
+
+OpenBin is Bin {
+  fn add(self, _id: Int) {}
+}
+
+with Bin = OpenBin {}
+
+// A sample that can't be copied, compared or shown, and that says when it's dropped.
+unique type Token { id: Int } cleanup Bin.add(id)
+
+fn dropped() -> List<Int> { Bin.add.calls.map(call => call.args.id).sorted() }
+
+test "every call works with samples that can't be copied" {
+  var path = Trail<Token>.new(Token { id: 0 }, allowance: 5)
+  cart = path.add_follower(4)
+  path.push(Token { id: 1 }, 10)
+  path.jump(Token { id: 2 }, 2)
+  path.back_up(Token { id: 3 }, 1)
+  path.move_follower(cart, 3)
+  expect path.distance_of(cart) == 3 and path.length() == 8 and path.room_to_back_up() == 5
+  place = try path.locate(cart)
+  expect (place.behind.id, place.ahead.id, place.fraction.numerator) == (0, 1, 8)
+  path.remove_follower(cart)
+  expect (try path.at(0)).behind.id == 3
+}
+
+type Short = Int where 0 <= it <= 4
+type Step = push(Short) | jump(Short) | back_up(Short) | move(Short)
+
+fn readable(path: Trail<Token>) -> Set<Int> {
+  var ids = Set<Int>()
+  for distance in 0..=path.length() {
+    if path.at(distance) is some(place) { ids.extend([place.behind.id, place.ahead.id]) }
+  }
+
+  ids
+}
+
+test "a sample is dropped once, as soon as no reading shows it" (steps: List<Step>) {
+  var path = Trail<Token>.new(Token { id: -1 }, allowance: each(0, 5)), given: List<Int> = [-1]
+  cart = path.add_follower(0)
+  for id, step in steps {
+    match step {
+      :push(distance) => path.push(Token { id }, distance)
+      :jump(distance) => path.jump(Token { id }, distance)
+      :back_up(distance) => path.back_up(Token { id }, distance) catch _ {}
+      :move(distance) => path.move_follower(cart, distance)
+    }
+
+    if step is not :move(_) { given.push(id) }
+    kept = readable(path)
+    expect dropped() == given.filter(sample => not kept.has(sample))
+  }
+
+  _ = take path
+  expect dropped() == given
+}
+
+// Whether a follower between two samples gets both of them back.
+fn carries<T: Owned + Copy + Equal>(first: T, second: T) -> Bool {
+  var path = Trail<T>.new(first)
+  cart = path.add_follower(1)
+  path.push(second, 2)
+  path.locate(cart) is some(place) and place.behind == first and place.ahead == second
+}
+
+type Pose = parked | named(Text)
+
+test "a sample may be empty, optional, a float, a list or a variant" {
+  expect carries((), ())
+  expect carries<Int?>(none, 1)
+  expect carries(0.5, F64.infinity())
+  expect carries<List<Text>>([], ["a", "b"])
+  expect carries(Pose.parked, :named("a"))
+}
