@@ -1,6 +1,8 @@
 // The path that a leader took, read by distance behind its head. It knows nothing of followers.
 
-import ./reading { Distance, Fraction, Reading, is_between, is_on }
+part proofs/history
+
+import ./reading { Distance, Fraction, Reading, is_between, is_on, shows }
 
 // How the leader reached a mark from the one before it. Only a stretch may be blended, and it holds
 // the distance between its two samples.
@@ -19,6 +21,7 @@ pub type History<T: Owned> { marks: Deque<Mark<T>>, pub readonly length: i128 }
   claim @marks.size > 0 and @length >= 0
   claim 0 <= @marks[0].odometer <= @marks[@marks.size - 1].odometer - @length
   claim is_in_order(@marks.items())
+  claim is_spread_out(@marks.items())
 
 pub fn History.new(take start: T) -> History<T> {
   claim result.length == 0 and identical(result.head(), old start)
@@ -47,6 +50,7 @@ pub fn History.jump(edit self, take sample: T, distance: Distance) {
   claim @length == old @length + distance and identical(@head(), old sample)
   claim every back in 1..=distance { is_on(@at(back), (old self).head()) }
   claim @is_shifted(old self, distance)
+  claim @ends_at_tail()
 
   odometer = @odometer() + distance
 
@@ -65,6 +69,7 @@ pub fn History.retract(edit self, take sample: T, distance: Distance) {
   claim @length == old @length - distance
   claim if distance == 0 { identical(self, old self) } else { identical(@head(), old sample) }
   claim @is_shifted(old self, -distance)
+  claim distance == 0 or @ends_at_tail()
 
   if distance == 0 { return }
   target = @odometer() - distance
@@ -89,6 +94,7 @@ pub fn History.trim(edit self, reach: Int) {
 
   claim @length == min(old @length, reach) and identical(@head(), (old self).head())
   claim @is_shifted(old self, 0)
+  claim @ends_at_tail()
 
   @length = min(@length, reach)
   @drop_marks_behind_tail()
@@ -98,6 +104,7 @@ pub fn History.trim(edit self, reach: Int) {
 fn History.drop_marks_behind_tail(edit self) {
   claim @length == old @length and identical(@head(), (old self).head())
   claim @is_shifted(old self, 0)
+  claim @ends_at_tail()
 
   tail = @odometer() - @length
   while @marks.size > 1 and @marks[1].odometer <= tail { _ = @marks.pop_front() }
@@ -156,6 +163,20 @@ pub spec fn History.is_shifted(self, before: History<T>, moved: Int) -> Bool {
   }
 }
 
+// Whether every mark but the oldest is ahead of the tail.
+pub spec fn History.ends_at_tail(self) -> Bool {
+  @marks.size == 1 or @marks[1].odometer > @odometer() - @length
+}
+
+pub spec fn History.sample_count(self) -> Int { @marks.size }
+
+// Whether each sample that's in memory is one of the two in some reading.
+pub spec fn History.shows_every_sample(self) -> Bool {
+  every index in 0..@marks.size {
+    any back: Int { shows(@at(back), @marks[index].sample) }
+  }
+}
+
 // Whether the odometers never go down, and no stretch covers more than its distance.
 spec fn is_in_order<T: Owned>(marks: [Mark<T>]) -> Bool {
   (every j in 0..marks.size {
@@ -164,4 +185,13 @@ spec fn is_in_order<T: Owned>(marks: [Mark<T>]) -> Bool {
     and every i in 1..marks.size {
       if marks[i].link is :stretch(span) { marks[i].odometer - marks[i - 1].odometer <= span }
     }
+}
+
+// Whether the only marks that share a place are the end of a stretch and one jump from there.
+spec fn is_spread_out<T: Owned>(marks: [Mark<T>]) -> Bool {
+  every i in 1..marks.size {
+    if marks[i - 1].odometer == marks[i].odometer {
+      marks[i - 1].link is :stretch(_) and marks[i].link is :jump
+    }
+  }
 }

@@ -89,6 +89,9 @@ pub fn no_jump_is_blended(take trail: Trail<Int>, moves: [Move]) -> Trail<Int> {
 
     if move is :jump(_) { jumps += 1 }
     make(edit trail, move, jumps)
+
+    // Without this step, the proof takes a long search.
+    prove never_blends(trail) by { cases move }
   }
 
   trail

@@ -53,3 +53,8 @@ pub spec fn is_between<T: Owned>(
     and found.fraction.numerator == covered
     and found.fraction.denominator == span
 }
+
+// Whether a sample is one of a place's two.
+pub spec fn shows<T: Owned>(place: Reading<T>?, sample: T) -> Bool {
+  place is some(found) and (identical(found.behind, sample) or identical(found.ahead, sample))
+}

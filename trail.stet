@@ -23,6 +23,7 @@ pub type Trail<T: Owned> {
   pub readonly allowance: Distance,
 }
   claim @history.length <= Int.max_value()
+  claim @history.ends_at_tail()
   claim every method { @followers.remembers_names_of(old @followers) }
 
 // The leader was asked to back up by `distance`, and there was only `room` for less.
@@ -196,4 +197,13 @@ pub spec fn Trail.differs_only_in(self, follower: Follower, before: Trail<T>) ->
   @followers.differs_only_in(follower, before.followers)
     and identical(@history, before.history)
     and @allowance == before.allowance
+}
+
+// Whatever a trail has been through, each sample that it holds is in some reading. So their number
+// depends on its length, and not on how long the leader has run, idled or jumped.
+pub proof fn unreachable_samples_are_gone(trail: Trail<Int>) {
+  claim trail.history.shows_every_sample()
+  claim trail.history.sample_count() <= 2 * trail.length() + 1
+
+  trail.history.wastes_nothing()
 }
