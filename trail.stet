@@ -85,6 +85,10 @@ pub fn Trail.jump(edit self, take sample: T, distance: Distance = 0) {
 // the way they came. It fails, and changes nothing, if that's more than room_to_back_up().
 pub fn Trail.back_up(edit self, take sample: T, distance: Distance) fails NoRoom {
   claim fails == (distance > (old self).room_to_back_up())
+  claim if fails NoRoom(refusal) {
+    refusal.distance == distance and refusal.room == (old self).room_to_back_up()
+  }
+
   claim if fails or distance == 0 {
     identical(self, old self)
   } else {

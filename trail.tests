@@ -102,3 +102,5 @@ test "a refusal says how much room there was" {
   expect "{NoRoom { distance: 3, room: 2 }}"
     == "can't back up by 3, as the trail only has room for 2"
 }
+
+expect "{UnknownFollower {}}" == "the trail has no such follower"

@@ -98,6 +98,7 @@ fn compare(allowance: Int, steps: [Step]) {
     for index, follower in followers {
       expected = if model.distances[index] is some(distance) { model.at(distance) } else { none }
       expect place_of(real.locate(follower)) == expected
+      expect real.distance_of(follower) == model.distances[index]
     }
   }
 }
