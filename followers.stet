@@ -31,11 +31,17 @@ pub fn Followers.add(edit self, distance: Distance) -> Follower {
   claim not (old self).has_named(result) and @has_named(result)
   claim @differs_only_in(result, old self)
 
-  id = @next_id
-  @next_id += 1
+  id = @new_id()
   @distances[id] = distance
   _ = @by_distance.put((distance, id), ())
   Follower { id }
+}
+
+// This is a function of its own so that proved.stet can allow its overflow, and no other panic.
+fn Followers.new_id(edit self) -> Int {
+  id = @next_id
+  @next_id += 1
+  id
 }
 
 // Returns false if there's no such follower.

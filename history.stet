@@ -41,7 +41,7 @@ pub fn History.advance(edit self, take sample: T, distance: Distance) {
   claim @is_shifted(old self, distance)
 
   if distance == 0 { return }
-  @marks.push_back(Mark { sample, odometer: @odometer() + distance, link: :stretch(distance) })
+  @marks.push_back(Mark { sample, odometer: @odometer_after(distance), link: :stretch(distance) })
   @length += distance
 }
 
@@ -52,7 +52,7 @@ pub fn History.jump(edit self, take sample: T, distance: Distance) {
   claim @is_shifted(old self, distance)
   claim @ends_at_tail()
 
-  odometer = @odometer() + distance
+  odometer = @odometer_after(distance)
 
   // A landing that the leader never moved on from can't be read again. If it stayed, jumping on the
   // spot would fill memory.
@@ -132,6 +132,9 @@ pub fn History.at(self, distance: Int) -> Reading<T>? {
 }
 
 fn History.odometer(self) -> i128 { @marks[@marks.size - 1].odometer }
+
+// This is a function of its own so that proved.stet can allow its overflow, and no other panic.
+fn History.odometer_after(self, distance: Distance) -> i128 { @odometer() + distance }
 
 // Returns the index of the newest mark that isn't ahead of the target.
 fn History.last_mark_up_to(self, target: i128) -> Int {

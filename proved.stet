@@ -1,5 +1,8 @@
 // The harms that must never happen, in terms of what a caller sees. This file is only here for its
 // proofs, and the package's users can't import it.
+import sorted
+import ./followers
+import ./history
 import ./trail { Distance, Follower, Trail }
 
 pub type Move = push(Distance) | jump(Distance) | back_up(Distance)
@@ -10,6 +13,17 @@ fn make(edit trail: Trail<Int>, move: Move, sample: Int) {
     :push(distance) => trail.push(sample, distance)
     :jump(distance) => trail.jump(sample, distance)
     :back_up(distance) => trail.back_up(sample, distance) catch _ {}
+  }
+}
+
+pub type Change = lead(Move, Int) | add(Distance) | move(Follower, Distance) | remove(Follower)
+
+fn apply(edit trail: Trail<Int>, change: Change) {
+  match change {
+    :lead(move, sample) => make(edit trail, move, sample)
+    :add(distance) => _ = trail.add_follower(distance)
+    :move(follower, distance) => trail.move_follower(follower, distance) catch _ {}
+    :remove(follower) => trail.remove_follower(follower) catch _ {}
   }
 }
 
@@ -37,8 +51,6 @@ pub fn nobody_falls_off(edit trail: Trail<Int>, follower: Follower, moves: [(Mov
   }
 }
 
-pub type Change = lead(Move, Int) | add(Distance) | move(Follower, Distance) | remove(Follower)
-
 // Whatever happens after a follower is removed, its name never finds, moves or removes another.
 pub fn a_removed_follower_stays_gone(edit trail: Trail<Int>, gone: Follower, changes: [Change]) {
   require trail.distance_of(gone) is not none
@@ -49,12 +61,7 @@ pub fn a_removed_follower_stays_gone(edit trail: Trail<Int>, gone: Follower, cha
   for change in changes {
     invariant trail.has_named(gone) and trail.distance_of(gone) is none
 
-    match change {
-      :lead(move, sample) => make(edit trail, move, sample)
-      :add(distance) => _ = trail.add_follower(distance)
-      :move(follower, distance) => trail.move_follower(follower, distance) catch _ {}
-      :remove(follower) => trail.remove_follower(follower) catch _ {}
-    }
+    apply(edit trail, change)
   }
 }
 
@@ -132,5 +139,28 @@ spec fn is_exact(trail: Trail<Int>) -> Bool {
       and place.behind + place.fraction.numerator == trail.head() - back
       and (place.fraction.numerator == 0
         or place.ahead - place.behind == place.fraction.denominator)
+  }
+}
+
+// Each exception is one counter, which no real run is long enough to fill.
+pub fn no_change_panics_or_hangs(edit trail: Trail<Int>, change: Change) {
+  claim never panics except [
+    history.History.odometer_after,
+    followers.Followers.new_id,
+    sorted.SortedMap.count_one_more,
+  ]
+  claim terminates
+
+  apply(edit trail, change)
+}
+
+pub fn no_other_call_panics_or_hangs(trail: Trail<Int>, follower: Follower, back: Int) {
+  claim never panics
+  claim terminates
+
+  _ = Trail<Int>.new(0, trail.allowance)
+  _ = (trail.length(), trail.room_to_back_up(), trail.distance_of(follower), trail.locate(follower))
+  if trail.at(back) is some(place) {
+    _ = (place.fraction.to_float(), place.fraction.between(place.behind, place.ahead))
   }
 }
