@@ -1,0 +1,49 @@
+// Pulls a train of a million cars through the built package, and checks where each one is. That
+// takes about a second, and runs out of time if a call looks at every sample or every follower.
+import trail { Follower, Trail }
+
+const car_count = 1_000_000
+const spacing = 3
+const allowance = 1000
+const time_limit = 60s
+
+// The track is straight, and each sample is its own position.
+fn check_car(track: Trail<Int>, car: Follower, expected: Int) {
+  place = track.locate(car) else panic("the car at {expected} is off the trail")
+  found = place.fraction.between(place.behind, place.ahead)
+  if found != expected { panic("the car at {expected} was found at {found}") }
+}
+
+fn check_time(started: MonotonicTime) {
+  if Clock.monotonic() - started > time_limit { panic("some call is too slow for a long train") }
+}
+
+fn main() {
+  started = Clock.monotonic()
+  var track = Trail<Int>.new(0, allowance), cars = List<Follower>(), head = 0
+  for index in 0..car_count {
+    cars.push(track.add_follower(index * spacing))
+    check_time(started)
+  }
+
+  // The engine goes twice the train's length, so half of the journey is trimmed.
+  for step in 0..car_count * spacing {
+    head += step % 5
+    track.push(head, step % 5)
+    check_time(started)
+  }
+
+  for _ in 0..allowance {
+    head -= 1
+    track.back_up(head, 1)
+  }
+
+  if track.room_to_back_up() != 0 { panic("more than the allowance was kept") }
+
+  // Each car is the farthest one when it's uncoupled.
+  for index, car in reverse cars {
+    check_car(track, car, head - index * spacing)
+    track.remove_follower(car)
+    check_time(started)
+  }
+}
