@@ -49,6 +49,15 @@ test "with no followers, the head can back up by the allowance" {
   expect trail.length() == 0
 }
 
+test "by default there's no allowance, and a jump has no distance" {
+  var trail = Trail<Int>.new(0)
+  cart = trail.add_follower(3)
+  trail.push(10, 10)
+  expect trail.back_up(9, 1) fails NoRoom { distance: 1, room: 0 }
+  trail.jump(50)
+  expect shown(trail.locate(cart)) == "0-10 7/10"
+}
+
 test "a follower that's added behind what's kept waits for the trail to grow" {
   var (trail, _) = towing(100)
   caboose = trail.add_follower(30)
