@@ -5,6 +5,7 @@
 - **What becomes of a sample that's pushed with a distance of 0?** It's dropped. Storing it would move the followers near the head, which standing still must never do. A change on the spot that followers should see is a jump.
 - **Does "beyond what's kept" mean the head or the farthest follower?** The farthest follower, or else backing up could leave it nowhere. So a trail that hasn't reached that follower yet can't back up at all.
 - **Where is a follower that the trail hasn't reached yet?** It has no reading. The package doesn't guess a place for it.
+- **Does "any type" include one that borrows, or one that mustn't be dropped?** It's taken not to. The trail keeps its samples and drops them as it trims, so the compiler refuses a Str or a `must finish` type. One that can't be copied is fine.
 
 ## Rules that must always hold
 1. A follower goes exactly where its leader went, whatever the leader's speed, forward and backward.
@@ -14,6 +15,7 @@
 5. Backing up beyond what's kept is refused, and a refusal changes nothing.
 6. A follower that's on the trail never falls off it because the leader moved.
 7. History that nobody can reach is let go, however long the leader runs, idles or jumps.
+8. A removed follower's name never comes to mean another follower of that trail.
 
 ## Other rules that a user would notice
 - The trail is cut at an exact distance, and not at a sample, so how far the leader can back up doesn't depend on how its samples were spaced.

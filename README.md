@@ -40,19 +40,35 @@ demo/main.stet draws a train that turns a corner, goes through a portal and back
 A `Reading` borrows the samples `behind` and `ahead`, and has a `fraction` with a `numerator` and a `denominator`. At the head and along a jump, both samples are the same one. `fraction.to_float()` is for blending floats, and `fraction.between(a, b)` blends whole numbers, rounding down.
 
 - A follower has no reading until the leader has gone its distance, and until then the leader can't back up. To start with a whole train, push the track that it stands on. To bunch followers at the start, read `at(min(distance, path.length()))`.
-- Choose a small unit, and carry what rounding leaves over to the next push, or a slow leader will seem to stand still. Each distance is from 0 to 2^62 - 1, and one outside that panics. The leader's total can be far more.
+- Choose a small unit, and carry what rounding leaves over to the next push, or a slow leader will seem to stand still. Each distance is from 0 to 2^62 - 1, and one outside that panics, except in `at`, which takes any Int. The leader's total can be far more.
+- A sample needn't be one that can be copied or compared. It has to own its data (a Text, and not a Str), and can't be a `must finish` type, since the trail drops it.
 - A reading is a binary search of the kept samples. Moving the leader takes constant time (amortized), however many followers there are.
 
 ## What's proved
-For any journey, with samples of Int and of the demo's Point:
+For any journey:
 - Going forward or back shifts the kept path by exactly that distance, and changes no reading behind the new part. A new stretch reads as its two samples and the exact fraction, so followers don't drift at any speed.
 - Standing still changes nothing.
 - No reading blends samples from opposite sides of a jump, even after backing up over it.
 - Trimming leaves exactly the farthest follower's distance plus the allowance, or everything if there's less. Once the trail is that long, the leader can back up by the whole allowance, in any pieces.
-- Backing up is refused exactly when it would leave the head or a follower beyond what's kept, and a refusal changes nothing. No move of the leader takes a follower off the trail.
-- Adding, moving or removing a follower changes neither the path nor any other follower.
-- `between` is exact, apart from rounding down.
-- With distances in range, the package's own code can't panic unless the 128-bit odometer or the 64-bit count of followers overflows.
+- Every sample that the trail holds shows in some reading. It holds at most `2 * length() + 1`, however long the leader runs, idles or jumps.
+- Backing up by more than 0 is refused exactly when it would leave the head or a follower beyond what's kept. A refusal changes nothing, and reports the distance asked for and the room there was. No move of the leader takes a follower off the trail.
+- Adding, moving or removing a follower changes neither the path nor any other follower. A trail never gives out a name twice, so a removed follower stays unknown.
+- `between` is exact, apart from rounding down. `to_float` is from 0 to 1, is 0 only if the numerator is, and is right to about 15 significant digits.
+- With distances in range, no call hangs, and none panics unless the 128-bit odometer or a count of followers overflows.
+
+## Where the proofs stop
+- What each call does is proved for samples of Int and of the demo's Point. The rules about whole journeys, the samples that are held, panics and hanging are proved for Int alone. Other types run the same code, which never looks inside a sample.
+- Nothing ties a `Follower` to its trail. Given to another, it may name one of that trail's followers.
+- They count samples, and not bytes. A trail that gets shorter keeps its buffer, and running out of memory isn't covered.
+- They end at the reading and its fraction. Your own blending, and whether your distances fit your samples, are up to you.
+
+## What's checked at run time
+That a distance is in range. tests/ranges.tests tries each call on both sides of each limit.
 
 ## What's only tested
-That samples are freed once no reading shows them, that a removed follower's name is never reused, `to_float`, and the failures' contents. tests/model.tests also compares generated journeys with a plain list of every place.
+- That other types of sample work, and that one which can't be copied is dropped once, as soon as no reading shows it (tests/samples.tests).
+- That the example above prints what it shows, in a new project (test/readme.sh).
+- Speed, and only roughly: a train of a million cars has to finish its journey in a minute (test/long_train.stet).
+- The default arguments, the failures' wording, and that `to_float` never goes back along a stretch.
+
+tests/model.tests also compares generated journeys with a plain list of every place. To run everything, use `stet prove --thorough` and `stet test --thorough --scripts`.
