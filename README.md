@@ -57,7 +57,7 @@ For any journey:
 - With distances in range, no call hangs, and none panics unless the 128-bit odometer or a count of followers overflows.
 
 ## Where the proofs stop
-- What each call does is proved for samples of Int and of the demo's Point. The rules about whole journeys, the samples that are held, panics and hanging are proved for Int alone. Other types run the same code, which never looks inside a sample.
+- They're for samples of Int. The calls that the demo makes are also proved, one at a time, for its Point. Other types run the same code, which never looks inside a sample.
 - Nothing ties a `Follower` to its trail. Given to another, it may name one of that trail's followers.
 - They count samples, and not bytes. A trail that gets shorter keeps its buffer, and running out of memory isn't covered.
 - They end at the reading and its fraction. Your own blending, and whether your distances fit your samples, are up to you.
