@@ -1,10 +1,11 @@
 // The proofs count samples. These tests count bytes, which include a collection's spare room.
 import runtime
 import tasks
-import trail { Trail }
+import trail { Follower, Trail }
 
-// What a trail may hold, however little it needs.
+// What a trail may hold however little it needs, and how much more for each sample or follower.
 const spare_bytes = 32 * 1024
+const bytes_per_item = 512
 
 fn memory_left() -> Int {
   runtime.read(:memory_left) else panic("there's a limit on memory")
@@ -33,4 +34,65 @@ test "a trail gives back the memory of history that it has trimmed" {
   })
 
   expect 0 < held <= spare_bytes
+}
+
+// Each step makes up to this many calls, and a few steps can outgrow spare_bytes.
+type Calls = Int where 0 <= it <= 1500
+
+type Step =
+  | push(Calls)
+  | jump(Calls)
+  | back_up(Calls)
+  | add(Calls)
+  | remove(Calls)
+  | push_far
+  | jump_far
+
+type Steps = List<Step> where it.size <= 6
+
+const allowance = 2000
+
+// Returns the trail, and how many followers it has. No two of its samples are alike.
+fn journey(steps: [Step]) -> (Trail<Int>, Int) {
+  var path = Trail<Int>.new(-1, allowance), carts = List<Follower>()
+  for index, step in steps {
+    first = index * allowance
+    match step {
+      :push(calls) => for n in 0..calls { path.push(first + n, 1) }
+      :jump(calls) => for n in 0..calls { path.jump(first + n, 1) }
+      :back_up(calls) => for n in 0..min(calls, path.length()) { path.back_up(first + n, 1) }
+      :add(calls) => for _ in 0..calls { carts.push(path.add_follower(0)) }
+      :remove(calls) => for _ in 0..calls { path.remove_follower(carts.pop() else break) }
+      :push_far => path.push(first, allowance)
+      :jump_far => path.jump(first, allowance)
+    }
+  }
+
+  (path, carts.size)
+}
+
+fn check_memory_after(steps: [Step]) {
+  (path, follower_count) = journey(steps)
+  var samples = Set<Int>()
+  for distance in 0..=path.length() {
+    place = path.at(distance) else panic("the trail reaches its length")
+    samples.extend([place.behind, place.ahead])
+  }
+
+  held = bytes_held(() => journey(steps).0)
+  expect held <= spare_bytes + bytes_per_item * (samples.size + follower_count)
+}
+
+test "a trail's memory depends on what it needs now, and not on its past" (steps: Steps) {
+  check_memory_after(steps)
+}
+
+test "memory comes back however the history is lost" {
+  growth = each(Step.push(1500), :jump(1500))
+  loss = each(Step.push_far, :jump_far, :back_up(1490))
+  check_memory_after([growth, loss])
+}
+
+test "memory comes back when followers are removed" {
+  check_memory_after([:add(1500), :remove(1499)])
 }
