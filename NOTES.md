@@ -14,7 +14,7 @@
 4. Trimming always keeps enough for the farthest follower plus the declared reversing allowance.
 5. Backing up beyond what's kept is refused, and a refusal changes nothing.
 6. A follower that's on the trail never falls off it because the leader moved.
-7. History that nobody can reach is let go, however long the leader runs, idles or jumps.
+7. History that nobody can reach is let go, along with its memory, however long the leader runs, idles or jumps.
 8. A removed follower's name never comes to mean another follower of that trail.
 
 ## Other rules that a user would notice

@@ -59,7 +59,7 @@ For any journey:
 ## Where the proofs stop
 - They're for samples of Int. The calls that the demo makes are also proved, one at a time, for its Point. Other types run the same code, which never looks inside a sample.
 - Nothing ties a `Follower` to its trail. Given to another, it may name one of that trail's followers.
-- They count samples, and not bytes. A trail that gets shorter keeps its buffer, and running out of memory isn't covered.
+- They count samples, and not bytes. Running out of memory isn't covered.
 - They end at the reading and its fraction. Your own blending, and whether your distances fit your samples, are up to you.
 
 ## What's checked at run time
@@ -67,6 +67,7 @@ That a distance is in range. tests/ranges.tests tries each call on both sides of
 
 ## What's only tested
 - That other types of sample work, and that one which can't be copied is dropped once, as soon as no reading shows it (tests/samples.tests).
+- That a trail gives memory back as it loses samples or followers, and that one which is short or fairly steady stops allocating (tests/memory.tests).
 - That the example above prints what it shows, in a new project (test/readme.sh).
 - Speed, and only roughly: a train of a million cars has to finish its journey in a minute (test/long_train.stet).
 - The default arguments, the failures' wording, and that `to_float` never goes back along a stretch.

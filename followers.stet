@@ -1,6 +1,7 @@
 // The followers of one trail, and how far behind the head each one is.
 
 import sorted { SortedMap }
+import ./peak { Peak }
 import ./reading { Distance }
 
 // Names a follower. Nothing ties it to one trail, so use it only with the trail that it came from.
@@ -12,6 +13,7 @@ Follower is Equal
 // doesn't take a search for the next. Ids are never reused.
 pub type Followers {
   distances: Map<Int, Distance>,
+  peak: Peak,
   by_distance: SortedMap<(Int, Int), ()>,
   next_id: Int,
 }
@@ -23,7 +25,7 @@ pub type Followers {
 pub fn Followers.new() -> Followers {
   claim every follower: Follower { result.distance_of(follower) is none }
 
-  Followers { distances: Map(), by_distance: SortedMap.new(), next_id: 0 }
+  Followers { distances: Map(), peak: Peak.new(), by_distance: SortedMap.new(), next_id: 0 }
 }
 
 pub fn Followers.add(edit self, distance: Distance) -> Follower {
@@ -65,6 +67,7 @@ pub fn Followers.remove(edit self, follower: Follower) -> Bool {
 
   distance = @distances.swap_remove(follower.id) else return false
   _ = @by_distance.remove((distance, follower.id))
+  if @peak.should_shrink_to(@distances.size) { @distances.shrink_to_fit() }
   true
 }
 

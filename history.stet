@@ -2,6 +2,7 @@
 
 part proofs/history
 
+import ./peak { Peak }
 import ./reading { Distance, Fraction, Reading, is_between, is_on, shows }
 
 // How the leader reached a mark from the one before it. Only a stretch may be blended, and it holds
@@ -17,7 +18,7 @@ type Mark<T: Owned> { sample: T, odometer: i128, link: Link }
 
 // The marks go from the oldest to the head. The path can be read up to `length` behind the head,
 // which may be too much for an Int until the path is trimmed.
-pub type History<T: Owned> { marks: Deque<Mark<T>>, pub readonly length: i128 }
+pub type History<T: Owned> { marks: Deque<Mark<T>>, peak: Peak, pub readonly length: i128 }
   claim @marks.size > 0 and @length >= 0
   claim 0 <= @marks[0].odometer <= @marks[@marks.size - 1].odometer - @length
   claim is_in_order(@marks.items())
@@ -26,7 +27,8 @@ pub type History<T: Owned> { marks: Deque<Mark<T>>, pub readonly length: i128 }
 pub fn History.new(take start: T) -> History<T> {
   claim result.length == 0 and identical(result.head(), old start)
 
-  History { marks: Deque.of([Mark { sample: start, odometer: 0, link: :jump }]), length: 0 }
+  marks = Deque.of([Mark { sample: start, odometer: 0, link: :jump }])
+  History { marks, peak: Peak.new(), length: 0 }
 }
 
 // Moves the head forward to a sample. A sample that's no distance away is dropped, since storing it
@@ -108,6 +110,7 @@ fn History.drop_marks_behind_tail(edit self) {
 
   tail = @odometer() - @length
   while @marks.size > 1 and @marks[1].odometer <= tail { _ = @marks.pop_front() }
+  if @peak.should_shrink_to(@marks.size) { @marks.shrink_to_fit() }
 }
 
 // Returns the place that's this far behind the head, or none if the path doesn't go there.

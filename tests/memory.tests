@@ -1,5 +1,6 @@
 // The proofs count samples. These tests count bytes, which include a collection's spare room.
 import runtime
+import sim
 import tasks
 import trail { Follower, Trail }
 
@@ -95,4 +96,20 @@ test "memory comes back however the history is lost" {
 
 test "memory comes back when followers are removed" {
   check_memory_after([:add(1500), :remove(1499)])
+}
+
+// Goes `distance` a unit at a time, and then as far again at `top_speed`.
+fn lap(edit path: Trail<Int>, distance: Int, top_speed: Int) {
+  for _ in 0..distance { path.push(0, 1) }
+  for _ in 0..distance / top_speed { path.push(0, top_speed) }
+}
+
+test "a trail that's short, or whose speed is fairly steady, stops allocating" {
+  (length, top_speed) = each((50, 50), (900, 1), (900, 3))
+  var path = Trail<Int>.new(0)
+  cart = path.add_follower(5000)
+  lap(edit path, 5000, 1)
+  path.move_follower(cart, length)
+  lap(edit path, length, top_speed)
+  expect sim.bytes_allocated(() => lap(edit path, length, top_speed)) == 0
 }
