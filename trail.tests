@@ -107,6 +107,23 @@ test "the largest distances work, and the leader's total can pass an Int's range
   expect shown(trail.locate(cart)) == "10"
 }
 
+test "the leader can back up by all of its room, even if that's more than one push can go" {
+  largest = (1 << 62) - 1
+  var trail = Trail<Int>.new(0, allowance: largest)
+  cart = trail.add_follower(5)
+  trail.push(1, largest)
+  trail.push(2, 5)
+  trail.remove_follower(cart)
+  trail.back_up(0, trail.room_to_back_up())
+  expect trail.length() == 0
+}
+
+test "backing up much too far is refused too" {
+  var (trail, _) = towing(100)
+  distance = each(1 << 62, Int.max_value())
+  expect trail.back_up(0, distance) fails NoRoom { room: 5, .. }
+}
+
 test "a refusal says how much room there was" {
   expect "{NoRoom { distance: 3, room: 2 }}"
     == "can't back up by 3, as the trail only has room for 2"
