@@ -154,6 +154,16 @@ pub fn no_change_panics_or_hangs(edit trail: Trail<Int>, change: Change) {
   apply(edit trail, change)
 }
 
+// However far the leader is asked to back up, it either does so or is refused.
+pub fn backing_up_has_an_answer(edit trail: Trail<Int>, sample: Int, distance: Int) {
+  require distance >= 0
+
+  claim fails == (distance > (old trail).room_to_back_up())
+  claim never panics except [history.History.odometer_after]
+
+  trail.back_up(sample, distance)
+}
+
 pub fn no_other_call_panics_or_hangs(trail: Trail<Int>, follower: Follower, back: Int) {
   claim never panics
   claim terminates
