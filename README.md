@@ -40,7 +40,7 @@ demo/main.stet draws a train that turns a corner, goes through a portal and back
 A `Reading` borrows the samples `behind` and `ahead`, and has a `fraction` with a `numerator` and a `denominator`. At the head and along a jump, both samples are the same one. `fraction.to_float()` is for blending floats, and `fraction.between(a, b)` blends whole numbers, rounding down.
 
 - A follower has no reading until the leader has gone its distance, and until then the leader can't back up. To start with a whole train, push the track that it stands on. To bunch followers at the start, read `at(min(distance, path.length()))`.
-- Choose a small unit, and carry what rounding leaves over to the next push, or a slow leader will seem to stand still. Each distance is from 0 to 2^62 - 1, and one outside that panics, except in `at`, which takes any Int. The leader's total can be far more.
+- Choose a small unit, and carry what rounding leaves over to the next push, or a slow leader will seem to stand still. Each distance is from 0 to 2^62 - 1, and one outside that panics, except that `at` takes any Int and `back_up` has no upper limit. The leader's total can be far more.
 - A sample needn't be one that can be copied or compared. It has to own its data (a Text, and not a Str), and can't be a `must finish` type, since the trail drops it.
 - A reading is a binary search of the kept samples. Moving the leader takes constant time (amortized), however many followers there are.
 

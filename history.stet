@@ -65,8 +65,8 @@ pub fn History.jump(edit self, take sample: T, distance: Distance) {
 }
 
 // Moves the head back along the path, and forgets the part that it passed over.
-pub fn History.retract(edit self, take sample: T, distance: Distance) {
-  require distance <= @length
+pub fn History.retract(edit self, take sample: T, distance: Int) {
+  require 0 <= distance <= @length
 
   claim @length == old @length - distance
   claim if distance == 0 { identical(self, old self) } else { identical(@head(), old sample) }

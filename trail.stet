@@ -27,7 +27,7 @@ pub type Trail<T: Owned> {
   claim every method { @followers.remembers_names_of(old @followers) }
 
 // The leader was asked to back up by `distance`, and there was only `room` for less.
-pub data NoRoom { distance: Distance, room: Int }
+pub data NoRoom { distance: Int, room: Int }
 
 NoRoom is Shown {
   fn text(self) -> Text {
@@ -82,8 +82,11 @@ pub fn Trail.jump(edit self, take sample: T, distance: Distance = 0) {
 }
 
 // Records that the leader went `distance` backward, and is now at `sample`. The followers go back
-// the way they came. It fails, and changes nothing, if that's more than room_to_back_up().
-pub fn Trail.back_up(edit self, take sample: T, distance: Distance) fails NoRoom {
+// the way they came. It fails, and changes nothing, if that's more than room_to_back_up(),
+// which may be too large for a Distance.
+pub fn Trail.back_up(edit self, take sample: T, distance: Int) fails NoRoom {
+  require distance >= 0
+
   claim fails == (distance > (old self).room_to_back_up())
   claim if fails NoRoom(refusal) {
     refusal.distance == distance and refusal.room == (old self).room_to_back_up()

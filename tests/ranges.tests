@@ -1,7 +1,7 @@
 // A distance that's out of range is a caller's bug, so it panics, and is never wrapped or clamped.
 import sim
 import tasks
-import trail { Trail }
+import trail { NoRoom, Trail }
 
 type Call = new | push | jump | back_up | add_follower | move_follower
 
@@ -26,11 +26,15 @@ test "every call takes a distance at either end of the range" {
   expect make(each(Call.all), each(0, largest)) succeeds
 }
 
-test "every call panics at a distance that's out of range" {
+test "a distance that's out of range panics, except that backing up too far is refused" {
   call = each(Call.all)
   distance = each(Int.min_value(), -1, largest + 1, Int.max_value())
-  sim.allow_panics(1)
-  expect tasks.isolated(() => make(call, distance)) fails tasks.StopReport { reason: :panic, .. }
+  if call is :back_up and distance > 0 {
+    expect make(call, distance) fails NoRoom { .. }
+  } else {
+    sim.allow_panics(1)
+    expect tasks.isolated(() => make(call, distance)) fails tasks.StopReport { reason: :panic, .. }
+  }
 }
 
 test "but reading at such a distance just finds nothing" {
