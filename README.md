@@ -69,6 +69,7 @@ That a distance is in range. tests/ranges.tests tries each call on both sides of
 - That other types of sample work, and that one which can't be copied is dropped once, as soon as no reading shows it (tests/samples.tests).
 - That a trail gives memory back as it loses samples or followers, and that one which is short or fairly steady stops allocating (tests/memory.tests).
 - That the example above prints what it shows, in a new project (test/readme.sh).
+- That a user's code can't forge a `Follower`, or change a trail except through its methods (test/misuse.sh).
 - Speed, and only roughly: a train of a million cars has to finish its journey in a minute (test/long_train.stet).
 - The default arguments, the failures' wording, and that `to_float` never goes back along a stretch.
 
