@@ -33,6 +33,15 @@ fn main() {
     check_time(started)
   }
 
+  // Each call that's left is made a million times too. A jump of 1 skips no place on the track.
+  for index, car in cars {
+    track.back_up(head - 1, 1)
+    track.jump(head, 1)
+    track.move_follower(car, 0)
+    track.move_follower(car, index * spacing)
+    check_time(started)
+  }
+
   for _ in 0..allowance {
     head -= 1
     track.back_up(head, 1)
