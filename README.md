@@ -58,7 +58,8 @@ For any journey:
 
 ## Where the proofs stop
 - They're for samples of Int. The calls that the demo makes are also proved, one at a time, for its Point. Other types run the same code, which never looks inside a sample.
-- Nothing ties a `Follower` to its trail. Given to another, it may name one of that trail's followers.
+- Nothing ties a `Follower` to its trail. Given to another, it may name one of that trail's followers. A copy counts as another trail for followers that were added since it was made.
+- They know only of the jumps that you report. Backing up over a jump forgets it, so call `jump` again when the leader crosses again, or a `push` will blend the two sides.
 - They count samples, and not bytes. Running out of memory isn't covered.
 - They end at the reading and its fraction. Your own blending, and whether your distances fit your samples, are up to you.
 
