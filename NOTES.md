@@ -2,11 +2,6 @@
 
 ## Open questions about the spec
 - **Should a trail refuse a follower that came from another trail?** It doesn't. Every trail numbers its followers from 0, so a mix-up silently reads, moves or removes the wrong one. To tell trails apart, `new` would need a name from the caller, or a random tag, for which each user would have to grant `Random`.
-- **Is a sample's distance an odometer reading, or the distance since the last sample?** It's taken as the distance since the last one, so a caller keeps no running total.
-- **What becomes of a sample that's pushed with a distance of 0?** It's dropped. Storing it would move the followers near the head, which standing still must never do. A change on the spot that followers should see is a jump.
-- **Does "beyond what's kept" mean the head or the farthest follower?** The farthest follower, or else backing up could leave it nowhere. So a trail that hasn't reached that follower yet can't back up at all, even if it has trimmed nothing. The alternative is to count only the followers that are on the trail, which would let a new ribbon reverse, but its room would drop to 0 as each follower arrived.
-- **Where is a follower that the trail hasn't reached yet?** It has no reading. The package doesn't guess a place for it.
-- **Does "any type" include one that borrows, or one that mustn't be dropped?** It's taken not to. The trail keeps its samples and drops them as it trims, so the compiler refuses a Str or a `must finish` type. One that can't be copied is fine.
 
 ## Rules that must always hold
 1. A follower goes exactly where its leader went, whatever the leader's speed, forward and backward.
@@ -21,7 +16,8 @@
 ## Other rules that a user would notice
 - The trail is cut at an exact distance, and not at a sample, so how far the leader can back up doesn't depend on how its samples were spaced.
 - Trimming happens only when the leader goes forward or jumps. Removing a follower, or moving it nearer, leaves its history there until then.
-- A follower may be added or moved beyond what's kept. It has no reading, and the leader can't back up, until the trail has grown to reach it.
+- A follower may be added or moved beyond what's kept. It has no reading until the trail has grown to reach it.
+- "Beyond what's kept" is measured from the farthest follower, even one that the trail hasn't reached. The leader can't back up until the trail has passed it, even if nothing has been trimmed.
 - The sample given to `back_up` is the new head, and is never blended with the older path. If it's off that path, followers step across to it at the turning point.
 - Backing up past a jump takes followers back through it, wherever the leader's own sample is.
 - Exactly on a sample, a reading has that sample as `behind`, the next as `ahead` and a numerator of 0, so a heading can still be worked out. At the head or a jump's takeoff there's no next.

@@ -41,6 +41,16 @@ test "a trail that hasn't reached its farthest follower can stand still, but can
   expect trail.back_up(9, 1) fails NoRoom { distance: 1, room: 0 }
 }
 
+test "a follower that the trail hasn't reached stops the leader backing up, until it's passed" {
+  var trail = Trail<Int>.new(0, allowance: 50)
+  cart = trail.add_follower(100)
+  trail.push(30, 30)
+  expect trail.back_up(20, 10) fails NoRoom { distance: 10, room: 0 }
+  trail.push(150, 120)
+  trail.back_up(100, 50)
+  expect shown(trail.locate(cart)) == "0-30 0/30"
+}
+
 test "with no followers, the head can back up by the allowance" {
   var trail = Trail<Int>.new(0, allowance: 5)
   trail.push(100, 100)
