@@ -27,7 +27,7 @@ demo/main.stet draws a train that turns a corner, goes through a portal and back
 
 | Call | What it does |
 |-|-|
-| `Trail<T>.new(start, allowance = 0)` | Starts a trail. The allowance is how far the leader may need to back up. |
+| `Trail<T>.new(start, allowance = 0, name = 0)` | Starts a trail. The allowance is how far the leader may need to back up, and the name is any Int. You can read them as `allowance` and `name`, but can't change them. |
 | `push(sample, distance)` | Goes forward. A distance of 0 is a stop, and its sample is dropped. |
 | `jump(sample, distance = 0)` | Goes to a sample that's never blended with earlier ones. Followers wait at the takeoff for `distance`, so a snake that wraps round a grid jumps by 1. |
 | `back_up(sample, distance)` | Goes back, and retracts the trail. It fails with `NoRoom` if that's more than `room_to_back_up()`, which is how much trail there is behind the farthest follower. |

@@ -168,7 +168,7 @@ pub fn no_other_call_panics_or_hangs(trail: Trail<Int>, follower: Follower, back
   claim never panics
   claim terminates
 
-  _ = Trail<Int>.new(0, trail.allowance)
+  _ = Trail<Int>.new(0, trail.allowance, trail.name)
   _ = (trail.length(), trail.room_to_back_up(), trail.distance_of(follower), trail.locate(follower))
   if trail.at(back) is some(place) {
     _ = (place.fraction.to_float(), place.fraction.between(place.behind, place.ahead))

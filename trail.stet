@@ -21,9 +21,11 @@ pub type Trail<T: Owned> {
   history: History<T>,
   followers: Followers,
   pub readonly allowance: Distance,
+  pub readonly name: Int,
 }
   claim @history.length <= Int.max_value()
   claim @history.ends_at_tail()
+  claim every method { @name == old @name }
   claim every method { @followers.remembers_names_of(old @followers) }
 
 // The leader was asked to back up by `distance`, and there was only `room` for less.
@@ -43,12 +45,12 @@ UnknownFollower is Shown {
 
 // Starts a trail at the leader's first sample. The allowance is how far the leader may need to back
 // up, which is how much history is kept behind the farthest follower.
-pub fn Trail.new(take start: T, allowance: Distance = 0) -> Trail<T> {
-  claim result.length() == 0 and result.allowance == allowance
+pub fn Trail.new(take start: T, allowance: Distance = 0, name: Int = 0) -> Trail<T> {
+  claim result.length() == 0 and result.allowance == allowance and result.name == name
   claim identical(result.head(), old start)
   claim every follower: Follower { result.distance_of(follower) is none }
 
-  Trail { history: History.new(start), followers: Followers.new(), allowance }
+  Trail { history: History.new(start), followers: Followers.new(), allowance, name }
 }
 
 // Records that the leader went `distance` forward, and is now at `sample`. A distance of 0 is a

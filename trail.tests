@@ -68,6 +68,11 @@ test "by default there's no allowance, and a jump has no distance" {
   expect shown(trail.locate(cart)) == "0-10 7/10"
 }
 
+test "a trail has the name that it was given, or else 0" {
+  name = each(Int.min_value(), -1, 7, Int.max_value())
+  expect Trail<Int>.new(0, 5, name).name == name and Trail<Int>.new(0, 5).name == 0
+}
+
 test "a follower that's added behind what's kept waits for the trail to grow" {
   var (trail, _) = towing(100)
   caboose = trail.add_follower(30)

@@ -37,8 +37,9 @@ expect_refusal() {
   fi
 }
 
-check 'cart = path.add_follower(path.allowance)' || give_up "a fair use should compile"
+check 'cart = path.add_follower(path.allowance + path.name)' || give_up "a fair use should compile"
 expect_refusal 'path.allowance = 3'
+expect_refusal 'path.name = 3'
 expect_refusal 'path.history = trail.Trail<Int>.new(0).history'
 expect_refusal 'path.followers = trail.Trail<Int>.new(0).followers'
 expect_refusal 'cart = trail.Follower { id: 0 }'
