@@ -65,6 +65,37 @@ pub fn a_removed_follower_stays_gone(edit trail: Trail<Int>, gone: Follower, cha
   }
 }
 
+// A follower never reads, moves or removes anything on a trail with another name. The two trails
+// may be in any state, and no method changes a name, so this holds whatever they've been through.
+pub fn a_stranger_is_refused(
+  edit trail: Trail<Int>,
+  edit home: Trail<Int>,
+  from: Distance,
+  to: Distance,
+) -> Bool {
+  require trail.name != home.name
+
+  claim result and identical(trail, old trail)
+
+  stranger = home.add_follower(from)
+  var refusals = 0
+  trail.move_follower(stranger, to) catch _ { refusals += 1 }
+  trail.remove_follower(stranger) catch _ { refusals += 1 }
+  refusals == 2 and trail.distance_of(stranger) is none and trail.locate(stranger) is none
+}
+
+pub fn strangers_are_never_equal(
+  edit a: Trail<Int>,
+  edit b: Trail<Int>,
+  distances: (Distance, Distance),
+) -> Bool {
+  require a.name != b.name
+
+  claim result
+
+  a.add_follower(distances.0) != b.add_follower(distances.1)
+}
+
 // The leader goes far enough that every follower is the allowance past the tail. Whatever that
 // trims, it can then back up by the whole allowance, in any number of pieces.
 pub fn the_allowance_is_there(edit trail: Trail<Int>, distance: Distance, pieces: [Distance]) {

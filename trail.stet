@@ -165,6 +165,7 @@ pub fn Trail.move_follower(edit self, follower: Follower, distance: Distance)
 pub fn Trail.remove_follower(edit self, follower: Follower) fails UnknownFollower {
   claim fails == ((old self).distance_of(follower) is none)
   claim @distance_of(follower) is none and @differs_only_in(follower, old self)
+  claim if fails { identical(self, old self) }
 
   if not @followers.remove(follower) { fail UnknownFollower {} }
 }

@@ -14,6 +14,10 @@ type Step =
   | move(Pick, Short)
   | remove(Pick)
 
+// The names of the trail that's compared, and of another whose followers are handed to it. The
+// model has neither, since they should make no difference.
+data Names { own: Int, other: Int } where own != other
+
 // The two samples, and the numerator and denominator.
 type Place = (Int, Int, Int, Int)
 
@@ -47,8 +51,15 @@ fn place_of(found: Reading<Int>?) -> Place? {
   (behind, ahead, fraction.numerator, fraction.denominator)
 }
 
-fn compare(allowance: Int, steps: [Step]) {
-  var real = Trail<Int>.new(-1, allowance), followers = List<Follower>()
+fn expect_unknown(edit real: Trail<Int>, stranger: Follower) {
+  expect real.locate(stranger) is none and real.distance_of(stranger) is none
+  expect real.move_follower(stranger, 0) fails UnknownFollower {}
+  expect real.remove_follower(stranger) fails UnknownFollower {}
+}
+
+fn compare(allowance: Int, steps: [Step], names: Names = Names { own: 0, other: 1 }) {
+  var real = Trail<Int>.new(-1, allowance, names.own), followers = List<Follower>()
+  var other = Trail<Int>.new(-1, allowance, names.other), strangers = List<Follower>()
   var model = Model { places: [(-1, -1, 0, 1)], distances: [], allowance }
 
   // Each step's number is its sample, so no two samples are alike.
@@ -70,6 +81,7 @@ fn compare(allowance: Int, steps: [Step]) {
       }
       :add(distance) => {
         followers.push(real.add_follower(distance))
+        strangers.push(other.add_follower(distance))
         model.distances.push(distance)
       }
       :move(pick, distance) => if followers.get(pick) is some(follower) {
@@ -90,6 +102,8 @@ fn compare(allowance: Int, steps: [Step]) {
       }
     }
 
+    for stranger in strangers { expect_unknown(edit real, stranger) }
+
     expect real.length() == model.places.size - 1 and real.room_to_back_up() == model.room()
     for distance in -1..=model.places.size {
       expect place_of(real.at(distance)) == model.at(distance)
@@ -103,8 +117,12 @@ fn compare(allowance: Int, steps: [Step]) {
   }
 }
 
-test "a trail agrees with a list of every place" (allowance: Short, steps: List<Step>) {
-  compare(allowance, steps)
+test "a trail agrees with a list of every place" (
+  allowance: Short,
+  steps: List<Step>,
+  names: Names,
+) {
+  compare(allowance, steps, names)
 }
 
 const moves: List<Step> = [
