@@ -1,17 +1,20 @@
 # Notes
 
 ## Open questions about the spec
-- **Should a trail refuse a follower that came from another trail?** It doesn't. Every trail numbers its followers from 0, so a mix-up silently reads, moves or removes the wrong one. To tell trails apart, `new` would need a name from the caller, or a random tag, for which each user would have to grant `Random`.
+None.
 
 ## Rules that must always hold
 1. A follower goes exactly where its leader went, whatever the leader's speed, forward and backward.
 2. Standing still never changes where a follower is.
 3. No reading blends samples from opposite sides of a jump.
 4. Trimming always keeps enough for the farthest follower plus the declared reversing allowance.
-5. Backing up beyond what's kept is refused, and a refusal changes nothing.
+5. Backing up beyond what's kept is refused.
 6. A follower that's on the trail never falls off it because the leader moved.
 7. History that nobody can reach is let go, along with its memory, however long the leader runs, idles or jumps.
-8. A removed follower's name never comes to mean another follower of that trail.
+8. A removed `Follower` never comes to mean another follower of that trail.
+9. A follower from a trail with a different name never reads, moves or removes one of this trail's followers, whatever either trail has been through.
+10. A call that's refused changes nothing.
+11. A trail's name makes no difference to its readings, its length or its room to back up.
 
 ## Other rules that a user would notice
 - The trail is cut at an exact distance, and not at a sample, so how far the leader can back up doesn't depend on how its samples were spaced.

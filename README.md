@@ -31,10 +31,10 @@ demo/main.stet draws a train that turns a corner, goes through a portal and back
 | `push(sample, distance)` | Goes forward. A distance of 0 is a stop, and its sample is dropped. |
 | `jump(sample, distance = 0)` | Goes to a sample that's never blended with earlier ones. Followers wait at the takeoff for `distance`, so a snake that wraps round a grid jumps by 1. |
 | `back_up(sample, distance)` | Goes back, and retracts the trail. It fails with `NoRoom` if that's more than `room_to_back_up()`, which is how much trail there is behind the farthest follower. |
-| `add_follower(distance)` | Returns a `Follower`, to use with this trail only. |
-| `move_follower(follower, distance)`, `remove_follower(follower)` | These fail with `UnknownFollower` if it has been removed. |
-| `distance_of(follower)` | Returns its distance, or none if it has been removed. |
-| `locate(follower)` | Returns its `Reading`, or none if the trail doesn't reach it yet or it has been removed. |
+| `add_follower(distance)` | Returns a `Follower`. The trail knows it until it's removed, and a trail with a different name never does. |
+| `move_follower(follower, distance)`, `remove_follower(follower)` | These fail with `UnknownFollower` if the trail doesn't know it. |
+| `distance_of(follower)` | Returns its distance, or none if the trail doesn't know it. |
+| `locate(follower)` | Returns its `Reading`, or none if the trail doesn't reach it yet or doesn't know it. |
 | `at(distance)`, `length()` | Read any place from 0 to `length()` behind the head. |
 
 A `Reading` borrows the samples `behind` and `ahead`, and has a `fraction` with a `numerator` and a `denominator`. At the head and along a jump, both samples are the same one. `fraction.to_float()` is for blending floats, and `fraction.between(a, b)` blends whole numbers, rounding down.
@@ -52,13 +52,15 @@ For any journey:
 - Trimming leaves exactly the farthest follower's distance plus the allowance, or everything if there's less. Once the trail is that long, the leader can back up by the whole allowance, in any pieces.
 - Every sample that the trail holds shows in some reading. It holds at most `2 * length() + 1`, however long the leader runs, idles or jumps.
 - Backing up by more than 0 is refused exactly when it would leave the head or a follower beyond what's kept. A refusal changes nothing, and reports the distance asked for and the room there was. No move of the leader takes a follower off the trail.
-- Adding, moving or removing a follower changes neither the path nor any other follower. A trail never gives out a name twice, so a removed follower stays unknown.
+- Adding, moving or removing a follower changes neither the path nor any other follower. A trail never gives out the same `Follower` twice, so a removed one stays unknown.
+- A follower from a trail with a different name has no reading and no distance, and moving or removing it is refused, whatever either trail has been through. It's never equal to one of this trail's. No call changes a trail's name.
+- Refusing to move or remove a follower changes nothing.
 - `between` is exact, apart from rounding down. `to_float` is from 0 to 1, is 0 only if the numerator is, and is right to about 15 significant digits.
 - With distances in range, no call hangs, and none panics unless the 128-bit odometer or a count of followers overflows.
 
 ## Where the proofs stop
 - They're for samples of Int. The calls that the demo makes are also proved, one at a time, for its Point. Other types run the same code, which never looks inside a sample.
-- Nothing ties a `Follower` to its trail. Given to another, it may name one of that trail's followers. A copy counts as another trail for followers that were added since it was made.
+- Two trails with one name can't be told apart, so a `Follower` from one may read, move or remove one of the other's.
 - They know only of the jumps that you report. Backing up over a jump forgets it, so call `jump` again when the leader crosses again, or a `push` will blend the two sides.
 - They count samples, and not bytes. Running out of memory isn't covered.
 - They end at the reading and its fraction. Your own blending, and whether your distances fit your samples, are up to you.
@@ -70,7 +72,7 @@ That a distance is in range. tests/ranges.tests tries each call on both sides of
 - That other types of sample work, and that one which can't be copied is dropped once, as soon as no reading shows it (tests/samples.tests).
 - That a trail gives memory back as it loses samples or followers, and that one which is short or fairly steady stops allocating (tests/memory.tests).
 - That the example above prints what it shows, in a new project (test/readme.sh).
-- That a user's code can't forge a `Follower`, or change a trail except through its methods (test/misuse.sh).
+- That a user's code can't forge a `Follower`, make one pass for another trail's, or change a trail except through its methods (test/misuse.sh).
 - Speed, and only roughly: a train of a million cars has to finish its journey in a minute (test/long_train.stet).
 - The default arguments, the failures' wording, and that `to_float` never goes back along a stretch.
 

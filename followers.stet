@@ -4,14 +4,15 @@ import sorted { SortedMap }
 import ./peak { Peak }
 import ./reading { Distance }
 
-// Names a follower. Nothing ties it to one trail, so use it only with the trail that it came from.
-pub type Follower { id: Int }
+// Stands for a follower. A trail with a different name from the one that made it doesn't know it.
+pub type Follower { trail_name: Int, id: Int }
 
 Follower is Equal
 
 // by_distance has a (distance, id) for each follower, so that moving or removing the farthest one
 // doesn't take a search for the next. Ids are never reused.
 pub type Followers {
+  pub readonly trail_name: Int,
   distances: Map<Int, Distance>,
   peak: Peak,
   by_distance: SortedMap<(Int, Int), ()>,
@@ -22,10 +23,17 @@ pub type Followers {
   claim every entry in @by_distance.entries() { @distances.get(entry.key.1) == entry.key.0 }
   claim every method { @remembers_names_of(old self) }
 
-pub fn Followers.new() -> Followers {
+pub fn Followers.new(trail_name: Int) -> Followers {
+  claim result.trail_name == trail_name
   claim every follower: Follower { result.distance_of(follower) is none }
 
-  Followers { distances: Map(), peak: Peak.new(), by_distance: SortedMap.new(), next_id: 0 }
+  Followers {
+    trail_name,
+    distances: Map(),
+    peak: Peak.new(),
+    by_distance: SortedMap.new(),
+    next_id: 0,
+  }
 }
 
 pub fn Followers.add(edit self, distance: Distance) -> Follower {
@@ -36,7 +44,7 @@ pub fn Followers.add(edit self, distance: Distance) -> Follower {
   id = @new_id()
   @distances[id] = distance
   _ = @by_distance.put((distance, id), ())
-  Follower { id }
+  Follower { trail_name: @trail_name, id }
 }
 
 // This is a function of its own so that proved.stet can allow its overflow, and no other panic.
@@ -65,13 +73,18 @@ pub fn Followers.remove(edit self, follower: Follower) -> Bool {
   claim @distance_of(follower) is none
   claim @differs_only_in(follower, old self)
 
-  distance = @distances.swap_remove(follower.id) else return false
+  distance = @distance_of(follower) else return false
+  _ = @distances.swap_remove(follower.id)
   _ = @by_distance.remove((distance, follower.id))
   if @peak.should_shrink_to(@distances.size) { @distances.shrink_to_fit() }
   true
 }
 
-pub fn Followers.distance_of(self, follower: Follower) -> Distance? { @distances.get(follower.id) }
+// Every trail counts its ids from 0, so an id means nothing until this has checked whose it is.
+pub fn Followers.distance_of(self, follower: Follower) -> Distance? {
+  if follower.trail_name != @trail_name { return none }
+  @distances.get(follower.id)
+}
 
 // Returns the farthest follower's distance, or 0 if there are no followers.
 pub fn Followers.farthest(self) -> Distance {
@@ -79,14 +92,16 @@ pub fn Followers.farthest(self) -> Distance {
   claim result == 0 or any follower: Follower { @distance_of(follower) == result }
 
   entry = @by_distance.last() else return 0
-  prove @distance_of(Follower { id: entry.key.1 }) == entry.key.0
+  prove @distance_of(Follower { trail_name: @trail_name, id: entry.key.1 }) == entry.key.0
   entry.key.0
 }
 
-// Whether this name has been given out, even if its follower has since been removed.
-pub spec fn Followers.has_named(self, follower: Follower) -> Bool { follower.id < @next_id }
+// Whether this follower has been given out, even if it has since been removed.
+pub spec fn Followers.has_named(self, follower: Follower) -> Bool {
+  follower.trail_name == @trail_name and follower.id < @next_id
+}
 
-// Whether each name that was given out is still taken, and each one that was removed is still gone.
+// Whether each follower that was given out is still taken, and each removed one is still gone.
 pub spec fn Followers.remembers_names_of(self, before: Followers) -> Bool {
   every follower: Follower {
     if before.has_named(follower) {

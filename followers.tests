@@ -1,5 +1,5 @@
 test "the farthest distance tracks adding, moving and removing" {
-  var followers = Followers.new()
+  var followers = Followers.new(trail_name: 0)
   expect followers.farthest() == 0
   far = followers.add(30)
   near = followers.add(10)
@@ -10,14 +10,14 @@ test "the farthest distance tracks adding, moving and removing" {
 }
 
 test "removing one of two followers that tie leaves the other's distance" {
-  var followers = Followers.new()
+  var followers = Followers.new(trail_name: 0)
   first = followers.add(30)
   _ = followers.add(30)
   expect followers.remove(first) and followers.farthest() == 30
 }
 
 test "a removed follower isn't mistaken for a later one" {
-  var followers = Followers.new()
+  var followers = Followers.new(trail_name: 0)
   gone = followers.add(10)
   expect followers.remove(gone)
   later = followers.add(20)

@@ -25,6 +25,7 @@ pub type Trail<T: Owned> {
 }
   claim @history.length <= Int.max_value()
   claim @history.ends_at_tail()
+  claim @followers.trail_name == @name
   claim every method { @name == old @name }
   claim every method { @followers.remembers_names_of(old @followers) }
 
@@ -37,6 +38,7 @@ NoRoom is Shown {
   }
 }
 
+// The follower has been removed, or came from a trail with a different name.
 pub data UnknownFollower {}
 
 UnknownFollower is Shown {
@@ -44,13 +46,14 @@ UnknownFollower is Shown {
 }
 
 // Starts a trail at the leader's first sample. The allowance is how far the leader may need to back
-// up, which is how much history is kept behind the farthest follower.
+// up, which is how much history is kept behind the farthest follower. A trail knows only the
+// followers that were made under its name, so give each of several trails a different one.
 pub fn Trail.new(take start: T, allowance: Distance = 0, name: Int = 0) -> Trail<T> {
   claim result.length() == 0 and result.allowance == allowance and result.name == name
   claim identical(result.head(), old start)
   claim every follower: Follower { result.distance_of(follower) is none }
 
-  Trail { history: History.new(start), followers: Followers.new(), allowance, name }
+  Trail { history: History.new(start), followers: Followers.new(name), allowance, name }
 }
 
 // Records that the leader went `distance` forward, and is now at `sample`. A distance of 0 is a
@@ -129,7 +132,7 @@ pub fn Trail.at(self, distance: Int) -> Reading<T>? {
   @history.at(distance)
 }
 
-// Returns where a follower is, or none if the trail doesn't reach it yet or it has been removed.
+// Returns where a follower is, or none if the trail doesn't reach it yet or doesn't know it.
 pub fn Trail.locate(self, follower: Follower) -> Reading<T>? {
   claim if @distance_of(follower) is some(distance) {
     identical(result, @at(distance))
@@ -170,7 +173,8 @@ pub fn Trail.remove_follower(edit self, follower: Follower) fails UnknownFollowe
   if not @followers.remove(follower) { fail UnknownFollower {} }
 }
 
-// Returns how far behind the head a follower is, or none if it has been removed.
+// Returns how far behind the head a follower is, or none if it has been removed or came from a
+// trail with a different name.
 pub fn Trail.distance_of(self, follower: Follower) -> Distance? { @followers.distance_of(follower) }
 
 // Returns how much history trimming has to keep.
@@ -181,7 +185,7 @@ fn Trail.reach(self) -> Int { @followers.farthest() + @allowance }
 // The sample that the leader is at.
 pub spec fn Trail.head(self) -> T { @history.head() }
 
-// Whether this name has been given out, even if its follower has since been removed.
+// Whether this follower has been given out, even if it has since been removed.
 pub spec fn Trail.has_named(self, follower: Follower) -> Bool { @followers.has_named(follower) }
 
 // Whether the old path is `distance` farther behind the head, and is kept for just as far as the

@@ -42,5 +42,7 @@ expect_refusal 'path.allowance = 3'
 expect_refusal 'path.name = 3'
 expect_refusal 'path.history = trail.Trail<Int>.new(0).history'
 expect_refusal 'path.followers = trail.Trail<Int>.new(0).followers'
-expect_refusal 'cart = trail.Follower { id: 0 }'
+expect_refusal 'cart = trail.Follower { trail_name: 0, id: 0 }'
+expect_refusal 'cart = trail.Follower { ..cart, trail_name: 2 }'
 expect_refusal 'cart.id += 1'
+expect_refusal 'cart.trail_name = 2'
