@@ -54,6 +54,7 @@ For any journey:
 - Backing up by more than 0 is refused exactly when it would leave the head or a follower beyond what's kept. A refusal changes nothing, and reports the distance asked for and the room there was. No move of the leader takes a follower off the trail.
 - Adding, moving or removing a follower changes neither the path nor any other follower. A trail never gives out the same `Follower` twice, so a removed one stays unknown.
 - A follower from a trail with a different name has no reading and no distance, and moving or removing it is refused, whatever either trail has been through. It's never equal to one of this trail's. No call changes a trail's name.
+- A trail's name makes no difference to its readings, its length or its room to back up.
 - Refusing to move or remove a follower changes nothing.
 - `between` is exact, apart from rounding down. `to_float` is from 0 to 1, is 0 only if the numerator is, and is right to about 15 significant digits.
 - With distances in range, no call hangs, and none panics unless the 128-bit odometer or a count of followers overflows.

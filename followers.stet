@@ -116,3 +116,13 @@ pub spec fn Followers.differs_only_in(self, follower: Follower, before: Follower
     other == follower or @distance_of(other) == before.distance_of(other)
   }
 }
+
+// Whether these are the same in all but their trail's name.
+pub spec fn Followers.is_twin_of(self, other: Followers) -> Bool {
+  identical(self, Followers { ..other, trail_name: @trail_name })
+}
+
+// Whether two followers have the same id, and come from trails with these names.
+pub spec fn Follower.is_twin_of(self, other: Follower, names: (Int, Int)) -> Bool {
+  @id == other.id and (@trail_name, other.trail_name) == names
+}

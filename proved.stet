@@ -96,6 +96,48 @@ pub fn strangers_are_never_equal(
   a.add_follower(distances.0) != b.add_follower(distances.1)
 }
 
+// What a game does to one train, with each follower picked by the order in which it was added.
+pub type Order = lead(Move, Int) | add(Distance) | move(Int, Distance) | remove(Int)
+
+fn obey(edit trail: Trail<Int>, edit cars: List<Follower>, order: Order) {
+  match order {
+    :lead(move, sample) => make(edit trail, move, sample)
+    :add(distance) => cars.push(trail.add_follower(distance))
+    :move(index, distance) => trail.move_follower(cars.get(index) else return, distance) catch _ {}
+    :remove(index) => trail.remove_follower(cars.get(index) else return) catch _ {}
+  }
+}
+
+// Two trails that differ only in their names are given the same orders, and give the same answers.
+pub fn a_name_changes_no_answer(
+  names: (Int, Int),
+  start: Int,
+  allowance: Distance,
+  orders: [Order],
+) -> ProofOnly<Bool> {
+  claim result
+
+  var a = Trail<Int>.new(start, allowance, names.0), a_cars = List<Follower>()
+  var b = Trail<Int>.new(start, allowance, names.1), b_cars = List<Follower>()
+  for order in orders {
+    invariant a.is_twin_of(b) and a_cars.size == b_cars.size
+    invariant every i in 0..a_cars.size { a_cars[i].is_twin_of(b_cars[i], (a.name, b.name)) }
+
+    obey(edit a, edit a_cars, order)
+    obey(edit b, edit b_cars, order)
+
+    // Without this step, the search takes twice as long.
+    prove a.is_twin_of(b) by { cases order }
+  }
+
+  proof_only(
+    a.length() == b.length()
+      and a.room_to_back_up() == b.room_to_back_up()
+      and (every back: Int { identical(a.at(back), b.at(back)) })
+      and every i in 0..a_cars.size { identical(a.locate(a_cars[i]), b.locate(b_cars[i])) }
+  )
+}
+
 // The leader goes far enough that every follower is the allowance past the tail. Whatever that
 // trims, it can then back up by the whole allowance, in any number of pieces.
 pub fn the_allowance_is_there(edit trail: Trail<Int>, distance: Distance, pieces: [Distance]) {

@@ -213,6 +213,13 @@ pub spec fn Trail.differs_only_in(self, follower: Follower, before: Trail<T>) ->
     and @allowance == before.allowance
 }
 
+// Whether two trails are the same in all but name.
+pub spec fn Trail.is_twin_of(self, other: Trail<T>) -> Bool {
+  @followers.is_twin_of(other.followers)
+    and identical(@history, other.history)
+    and @allowance == other.allowance
+}
+
 // Whatever a trail has been through, each sample that it holds is in some reading. So their number
 // depends on its length, and not on how long the leader has run, idled or jumped.
 pub proof fn unreachable_samples_are_gone(trail: Trail<Int>) {
