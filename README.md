@@ -44,6 +44,27 @@ A `Reading` borrows the samples `behind` and `ahead`, and has a `fraction` with 
 - A sample needn't be one that can be copied or compared. It has to own its data (a Text, and not a Str), and can't be a `must finish` type, since the trail drops it.
 - A reading is a binary search of the kept samples. Moving the leader takes constant time (amortized), however many followers there are.
 
+## Several trails
+If you have more than one trail, give each a different name. A trail then treats another's follower just as it does a removed one:
+
+```stet
+import local/trail { Trail }
+
+fn main() {
+  var freight = Trail<Int>.new(0, name: 1), express = Trail<Int>.new(0, name: 2)
+  wagon = freight.add_follower(100)
+  _ = express.add_follower(70)
+
+  express.remove_follower(wagon) catch refusal {
+    Console.print("{refusal}")  // the trail has no such follower
+  }
+}
+```
+
+A copy of a trail has the same name, and knows the followers that the original had when it was copied, so a game can save and roll back.
+
+Two trails with one name, such as two unnamed ones or a trail and its copy, can't be told apart. A follower that was added to one may read, move or remove a different follower of the other. So when you roll back, drop the followers that were added since the save.
+
 ## What's proved
 For any journey:
 - Going forward or back shifts the kept path by exactly that distance, and changes no reading behind the new part. A new stretch reads as its two samples and the exact fraction, so followers don't drift at any speed.
@@ -61,7 +82,7 @@ For any journey:
 
 ## Where the proofs stop
 - They're for samples of Int. The calls that the demo makes are also proved, one at a time, for its Point. Other types run the same code, which never looks inside a sample.
-- Two trails with one name can't be told apart, so a `Follower` from one may read, move or remove one of the other's.
+- They don't tell apart two trails with one name. Choosing different names is up to you.
 - They know only of the jumps that you report. Backing up over a jump forgets it, so call `jump` again when the leader crosses again, or a `push` will blend the two sides.
 - They count samples, and not bytes. Running out of memory isn't covered.
 - They end at the reading and its fraction. Your own blending, and whether your distances fit your samples, are up to you.
@@ -72,7 +93,8 @@ That a distance is in range. tests/ranges.tests tries each call on both sides of
 ## What's only tested
 - That other types of sample work, and that one which can't be copied is dropped once, as soon as no reading shows it (tests/samples.tests).
 - That a trail gives memory back as it loses samples or followers, and that one which is short or fairly steady stops allocating (tests/memory.tests).
-- That the example above prints what it shows, in a new project (test/readme.sh).
+- That the examples above print what they show, in a new project that grants the package nothing (test/readme.sh).
+- That a copy has its original's name and followers (tests/names.tests).
 - That a user's code can't forge a `Follower`, make one pass for another trail's, or change a trail except through its methods (test/misuse.sh).
 - Speed, and only roughly: a train of a million cars has to finish its journey in a minute (test/long_train.stet).
 - The default arguments, the failures' wording, and that `to_float` never goes back along a stretch.
