@@ -1,7 +1,7 @@
 # Notes
 
 ## Open questions about the spec
-None.
+- Should dropping car after car from a standing train be quick too? Uncoupling doesn't trim, and each new trail has all of the path behind its cut, so each drop copies the track under the cars that were dropped since the leader last went forward. I took "not in proportion to the whole train" to mean that nothing ahead of the cut adds to the time. Avoiding the copy would need trails that share their samples.
 
 ## Rules that must always hold
 1. A follower goes exactly where its leader went, whatever the leader's speed, forward and backward.
@@ -15,6 +15,9 @@ None.
 9. A follower from a trail with a different name never reads, moves or removes one of this trail's followers, whatever either trail has been through.
 10. A call that's refused changes nothing.
 11. A trail's name makes no difference to its readings, its length or its room to back up.
+12. Uncoupling and coupling never lose or duplicate a follower, or change its reading, apart from one at the rear's very head.
+13. Uncoupling and at once coupling again at the same distance gives back every reading, the length and the room to back up.
+14. All of these rules hold after any amount of uncoupling and coupling.
 
 ## Other rules that a user would notice
 - The trail is cut at an exact distance, and not at a sample, so how far the leader can back up doesn't depend on how its samples were spaced.
@@ -25,3 +28,8 @@ None.
 - Backing up past a jump takes followers back through it, wherever the leader's own sample is.
 - Exactly on a sample, a reading has that sample as `behind`, the next as `ahead` and a numerator of 0, so a heading can still be worked out. At the head or a jump's takeoff there's no next.
 - Where a jump of no distance has its takeoff and landing at one place, the reading is the landing.
+- An uncoupled trail's head is the given sample, even if the cut is at 0, where `back_up` would drop it.
+- A joint is crossed as a jump of no distance is, and exactly at the joint the reading is the front's. That may be partway between two of the front's samples.
+- A follower that's handed over joins its new trail then, after those that are already there, and in the order of the list. Moving a follower doesn't change when it joined.
+- A rear with no followers can be coupled at a joint beyond 2^62 - 1, since that limit is only on followers.
+- Track that coupling lays is trimmed like any other, the next time that the leader goes forward or jumps.
