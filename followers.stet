@@ -9,6 +9,10 @@ pub type Follower { trail_name: Int, id: Int }
 
 Follower is Equal
 
+// A follower that went to another trail: what it `was` on the one that it left, and what stands for
+// it `now`.
+pub data Handover { was: Follower, now: Follower }
+
 // by_distance has a (distance, id) for each follower, so that moving or removing the farthest one
 // doesn't take a search for the next. Ids are never reused.
 pub type Followers {
@@ -78,6 +82,28 @@ pub fn Followers.remove(edit self, follower: Follower) -> Bool {
   _ = @by_distance.remove((distance, follower.id))
   if @peak.should_shrink_to(@distances.size) { @distances.shrink_to_fit() }
   true
+}
+
+// Moves each follower that's farther than `limit` to `other`, and adds `shift` to its distance.
+pub fn Followers.hand_over(
+  edit self,
+  edit other: Followers,
+  limit: Int,
+  shift: Int,
+) -> List<Handover> {
+  var handovers = List<Handover>()
+  for (distance, id) in @farther_than(limit) {
+    was = Follower { trail_name: @trail_name, id }
+    _ = @remove(was)
+    handovers.push(Handover { was, now: other.add(distance + shift) })
+  }
+
+  handovers
+}
+
+// Returns the (distance, id) of each follower that's farther than `limit`, in ascending order.
+fn Followers.farther_than(self, limit: Int) -> List<(Int, Int)> {
+  @by_distance.iter().greater_than((limit, Int.max_value())).map((key, _) => key)
 }
 
 // Every trail counts its ids from 0, so an id means nothing until this has checked whose it is.

@@ -102,6 +102,20 @@ pub fn History.trim(edit self, reach: Int) {
   @drop_marks_behind_tail()
 }
 
+// Returns a copy of the path that's behind `cut`, with `sample` as its head.
+pub fn History.copy_behind<T: Owned + Copy>(self, cut: Int, take sample: T) -> History<T> {
+  require 0 <= cut <= @length
+
+  target = @odometer() - cut
+  var marks = Deque<Mark<T>>()
+  while @marks[marks.size].odometer < target { marks.push_back(@marks[marks.size]) }
+  marks.push_back(Mark { ..@marks[marks.size], odometer: target })
+
+  var behind = History { marks, peak: Peak.new(), length: @length - cut }
+  behind.jump(sample, 0)
+  behind
+}
+
 // The newest mark that isn't ahead of the tail stays, since the tail's reading needs it.
 fn History.drop_marks_behind_tail(edit self) {
   claim @length == old @length and identical(@head(), (old self).head())

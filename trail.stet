@@ -15,6 +15,7 @@ import ./reading { is_between, is_on }
 pub type Distance = reading.Distance
 pub type Follower = followers.Follower
 pub type Fraction = reading.Fraction
+pub type Handover = followers.Handover
 pub type Reading<T> = reading.Reading<T>
 
 pub type Trail<T: Owned> {
@@ -43,6 +44,18 @@ pub data UnknownFollower {}
 
 UnknownFollower is Shown {
   fn text(self) -> Text { "the trail has no such follower" }
+}
+
+// Why uncoupling was refused. If several apply, it's the first.
+pub type CantShunt = same_name | off_the_trail
+
+CantShunt is Shown {
+  fn text(self) -> Text {
+    match self {
+      :same_name => "the two trails have the same name"
+      :off_the_trail => "the trail doesn't reach that distance"
+    }
+  }
 }
 
 // Starts a trail at the leader's first sample. The allowance is how far the leader may need to back
@@ -176,6 +189,24 @@ pub fn Trail.remove_follower(edit self, follower: Follower) fails UnknownFollowe
 // Returns how far behind the head a follower is, or none if it has been removed or came from a
 // trail with a different name.
 pub fn Trail.distance_of(self, follower: Follower) -> Distance? { @followers.distance_of(follower) }
+
+// Cuts the train `cut` behind the head. Returns a trail called `name`, which has `sample` as its
+// head and a copy of the path behind the cut. The followers that are farther than the cut go to it,
+// and are listed nearest first, with ties in the order that they joined. This trail keeps its path.
+pub fn Trail.uncouple<T: Owned + Copy>(
+  edit self,
+  cut: Int,
+  take sample: T,
+  name: Int,
+) -> (Trail<T>, List<Handover>) fails CantShunt {
+  if name == @name { fail :same_name }
+  if not 0 <= cut <= @length() { fail :off_the_trail }
+
+  var dropped = Followers.new(name)
+  handovers = @followers.hand_over(edit dropped, limit: cut, shift: -cut)
+  history = @history.copy_behind(cut, sample)
+  (Trail { history, followers: dropped, allowance: @allowance, name }, handovers)
+}
 
 // Returns how much history trimming has to keep.
 fn Trail.reach(self) -> Int { @followers.farthest() + @allowance }
