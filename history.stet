@@ -6,11 +6,12 @@ import ./peak { Peak }
 import ./reading { Distance, Fraction, Reading, is_between, is_on, shows }
 
 // How the leader reached a mark from the one before it. Only a stretch may be blended, and it holds
-// the distance between its two samples.
-type Link = stretch(Distance) | jump
+// the fraction that's read at the earlier mark. That's 0, unless a joint has cut off its start.
+type Link = stretch(Fraction) | jump
 
 // A sample, and where it is on the path. The odometer counts from the first sample and is never
-// reset, so it's an i128, which no run is long enough to fill.
+// reset, so it's an i128, which no run is long enough to fill. It's negative on a path that was
+// joined on behind the first sample.
 //
 // If the leader backed up into a stretch, the odometer of the mark that ends it is the turning
 // point. The link keeps its full distance, so what's left of the stretch reads as it always did.
@@ -20,7 +21,7 @@ type Mark<T: Owned> { sample: T, odometer: i128, link: Link }
 // which may be too much for an Int until the path is trimmed.
 pub type History<T: Owned> { marks: Deque<Mark<T>>, peak: Peak, pub readonly length: i128 }
   claim @marks.size > 0 and @length >= 0
-  claim 0 <= @marks[0].odometer <= @marks[@marks.size - 1].odometer - @length
+  claim @marks[0].odometer <= @marks[@marks.size - 1].odometer - @length
   claim is_in_order(@marks.items())
   claim is_spread_out(@marks.items())
 
@@ -43,7 +44,8 @@ pub fn History.advance(edit self, take sample: T, distance: Distance) {
   claim @is_shifted(old self, distance)
 
   if distance == 0 { return }
-  @marks.push_back(Mark { sample, odometer: @odometer_after(distance), link: :stretch(distance) })
+  start = Fraction { numerator: 0, denominator: distance }
+  @marks.push_back(Mark { sample, odometer: @odometer_after(distance), link: :stretch(start) })
   @length += distance
 }
 
@@ -116,6 +118,39 @@ pub fn History.copy_behind<T: Owned + Copy>(self, cut: Int, take sample: T) -> H
   behind
 }
 
+// Replaces the path that's behind `joint` with a copy of `rear`. The joint is a jump of no
+// distance, from the rear's head to this path.
+pub fn History.replace_behind<T: Owned + Copy>(edit self, joint: Int, rear: History<T>) {
+  require 0 <= joint <= @length
+
+  @trim(joint)
+  if rear.length == 0 { return }
+  @land_at_tail()
+
+  // As in any jump on the spot, a head that's itself a landing can't be read again.
+  count = rear.marks.size - if rear.marks[rear.marks.size - 1].link is :jump { 1 } else { 0 }
+  shift = @marks[0].odometer - rear.odometer()
+  for index in reverse 0..count {
+    mark = rear.marks[index]
+    @marks.push_front(Mark { ..mark, odometer: mark.odometer + shift })
+  }
+
+  @length += rear.length
+  @drop_marks_behind_tail()
+}
+
+// Makes the oldest mark a landing that's exactly at the tail, without changing any reading.
+fn History.land_at_tail(edit self) {
+  tail = @odometer() - @length
+  if @marks.size > 1 and @marks[1].link is :stretch(start) {
+    numerator = start.numerator + Int(tail - @marks[0].odometer)
+    @marks[1].link = :stretch(Fraction { ..start, numerator })
+  }
+
+  @marks[0].odometer = tail
+  @marks[0].link = :jump
+}
+
 // The newest mark that isn't ahead of the tail stays, since the tail's reading needs it.
 fn History.drop_marks_behind_tail(edit self) {
   claim @length == old @length and identical(@head(), (old self).head())
@@ -136,8 +171,8 @@ pub fn History.at(self, distance: Int) -> Reading<T>? {
   target = @odometer() - distance
   index = @last_mark_up_to(target)
   behind = @marks[index]
-  if @marks.get(index + 1) is some(ahead) and ahead.link is :stretch(span) {
-    fraction = Fraction { numerator: Int(target - behind.odometer), denominator: span }
+  if @marks.get(index + 1) is some(ahead) and ahead.link is :stretch(start) {
+    fraction = Fraction { ..start, numerator: start.numerator + Int(target - behind.odometer) }
     return Reading { behind: behind.sample, ahead: ahead.sample, fraction }
   }
 
@@ -203,7 +238,9 @@ spec fn is_in_order<T: Owned>(marks: [Mark<T>]) -> Bool {
     every i in 0..j { marks[i].odometer <= marks[j].odometer }
   })
     and every i in 1..marks.size {
-      if marks[i].link is :stretch(span) { marks[i].odometer - marks[i - 1].odometer <= span }
+      if marks[i].link is :stretch(start) {
+        start.numerator + marks[i].odometer - marks[i - 1].odometer <= start.denominator
+      }
     }
 }
 

@@ -135,6 +135,40 @@ test "trimming drops a sample as soon as no reading needs it" {
   expect history.marks.size == 1
 }
 
+// Returns a path with x at 0 and the head, y, at 6.
+fn xy() -> History<Text> {
+  var history = History<Text>.new("x")
+  history.advance("y", 6)
+  history
+}
+
+test "a path reads as it did up to a joint, and as the rear does behind it" {
+  var history = abc()
+  joint = each(0..=14)
+  history.replace_behind(joint, xy())
+  for back in 0..=joint { expect shown(history.at(back)) == shown(abc().at(back)) }
+  for back in 1..=7 {
+    expect shown(history.at(joint + back)) == shown(xy().at(back))
+  }
+}
+
+test "a stretch keeps its fractions, however often it's cut at either end" {
+  var history = abc()
+  history.replace_behind(12, xy())
+  history.replace_behind(9, xy())
+  history.retract("turn", 7)
+  expect [1, 2, 3].map(back => shown(history.at(back))) == ["a-b 6/10", "a-b 5/10", "x-y 5/6"]
+}
+
+test "a joint keeps no sample that it hides" {
+  var history = abc(), rear = xy()
+  rear.jump("hidden", 2)
+  history.replace_behind(4, rear)
+  expect history.marks.map(mark => mark.sample) == ["x", "y", "b", "c"]
+  history.replace_behind(0, History<Text>.new("hidden"))
+  expect history.marks.map(mark => mark.sample) == ["c"]
+}
+
 type Short = Int where 0 <= it <= 3
 type Move = advance(Short) | jump(Short) | retract(Short) | trim(Short)
 
