@@ -112,6 +112,8 @@ pub fn Followers.distance_of(self, follower: Follower) -> Distance? {
   @distances.get(follower.id)
 }
 
+pub fn Followers.is_empty(self) -> Bool { @distances.is_empty() }
+
 // Returns the farthest follower's distance, or 0 if there are no followers.
 pub fn Followers.farthest(self) -> Distance {
   claim every follower: Follower { (@distance_of(follower) else 0) <= result }

@@ -2,7 +2,9 @@
 
 // A whole number of the caller's own units. The limit lets a follower's distance and a reversing
 // allowance add up in an Int. It doesn't limit how far a leader travels in all.
-pub type Distance = Int where 0 <= it < 1 << 62
+pub type Distance = Int where 0 <= it <= max_distance
+
+pub const max_distance = (1 << 62) - 1
 
 // A place on the trail, which is `fraction` of the way from `behind` to `ahead`. Where there's
 // nothing to blend, both are the same sample. They're borrowed from the trail, and not copied.

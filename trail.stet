@@ -10,7 +10,7 @@ must only panic explicitly
 
 import ./followers { Followers }
 import ./history { History }
-import ./reading { is_between, is_on }
+import ./reading { is_between, is_on, max_distance }
 
 pub type Distance = reading.Distance
 pub type Follower = followers.Follower
@@ -46,14 +46,17 @@ UnknownFollower is Shown {
   fn text(self) -> Text { "the trail has no such follower" }
 }
 
-// Why uncoupling was refused. If several apply, it's the first.
-pub type CantShunt = same_name | off_the_trail
+// Why uncoupling or coupling was refused. If several apply, it's the first. The last two are only
+// for coupling.
+pub type CantShunt = same_name | off_the_trail | follower_in_the_way | too_long
 
 CantShunt is Shown {
   fn text(self) -> Text {
     match self {
       :same_name => "the two trails have the same name"
       :off_the_trail => "the trail doesn't reach that distance"
+      :follower_in_the_way => "the front trail has a follower behind the joint"
+      :too_long => "the coupled train would be too long"
     }
   }
 }
@@ -206,6 +209,27 @@ pub fn Trail.uncouple<T: Owned + Copy>(
   handovers = @followers.hand_over(edit dropped, limit: cut, shift: -cut)
   history = @history.copy_behind(cut, sample)
   (Trail { history, followers: dropped, allowance: @allowance, name }, handovers)
+}
+
+// Joins `rear` on, with its head `joint` behind this one's. A copy of its path replaces what's
+// behind the joint, and it keeps its own. All its followers come here, and are listed as `uncouple`
+// lists them. A rear that has none just lays track to back into.
+pub fn Trail.couple<T: Owned + Copy>(edit self, edit rear: Trail<T>, joint: Int) -> List<Handover>
+    fails CantShunt {
+  if rear.name == @name { fail :same_name }
+  if not 0 <= joint <= @length() { fail :off_the_trail }
+  if @followers.farthest() > joint { fail :follower_in_the_way }
+  if not rear.fits_behind(joint) { fail :too_long }
+
+  @history.replace_behind(joint, rear.history)
+  rear.followers.hand_over(edit @followers, limit: -1, shift: joint)
+}
+
+// Whether the length and every follower's distance would be in range with `joint` added. The joint
+// itself needn't be a Distance, if there are no followers.
+fn Trail.fits_behind(self, joint: Int) -> Bool {
+  joint <= Int.max_value() - @length()
+    and (@followers.is_empty() or joint <= max_distance - @followers.farthest())
 }
 
 // Returns how much history trimming has to keep.

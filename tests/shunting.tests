@@ -2,6 +2,8 @@
 import trail { CantShunt, Follower, Handover, NoRoom, Trail, UnknownFollower }
 import ../helpers { shown }
 
+const largest = (1 << 62) - 1
+
 data Cars { a: Follower, b: Follower, b2: Follower, c: Follower }
 
 // Returns a train whose length is 350. Its farthest car is the first to be added.
@@ -14,6 +16,21 @@ fn new_train() -> (Trail<Int>, Cars) {
   train.push(800, 800)
   train.push(1000, 200)
   (train, Cars { a, b, b2, c })
+}
+
+// Returns a trail whose length is 80, with one car at its head and another at 60.
+fn parked_cars() -> (Trail<Int>, Follower, Follower) {
+  var parked = Trail<Int>.new(5000, allowance: 20, name: 2)
+  p = parked.add_follower(0)
+  q = parked.add_follower(60)
+  parked.push(5100, 100)
+  (parked, p, q)
+}
+
+fn new_siding() -> Trail<Int> {
+  var siding = Trail<Int>.new(9000, allowance: 1000, name: 4)
+  siding.push(8000, 1000)
+  siding
 }
 
 fn readings(path: Trail<Int>) -> List<Text> {
@@ -101,7 +118,116 @@ test "uncoupling is refused for the name, and then for the distance" {
   expect_untouched(train)
 }
 
+test "uncoupling and coupling again gives back the train, with new followers" {
+  var (train, cars) = new_train()
+  var (rear, dropped) = train.uncouple(150, -1, name: 3)
+  picked_up = train.couple(edit rear, 150)
+  expect readings(train) == readings(new_train().0)
+  expect train.length() == 350 and train.room_to_back_up() == 50
+  expect leavers(dropped) == [cars.b, cars.b2, cars.c]
+  expect leavers(picked_up) == dropped.map(car => car.now)
+  expect new_distances(train, picked_up) == [200, 200, 300]
+  expect dropped.all(
+    car => train.distance_of(car.was) is none and rear.distance_of(car.now) is none
+  )
+  expect rear.length() == 200 and rear.room_to_back_up() == 200
+}
+
+test "parked cars are picked up where they stand, and pulled across the joint" {
+  var (train, _) = new_train()
+  var (parked, p, q) = parked_cars()
+  handovers = train.couple(edit parked, 320)
+  expect leavers(handovers) == [p, q] and new_distances(train, handovers) == [320, 380]
+  expect (train.name, train.length(), train.allowance, train.room_to_back_up()) == (1, 400, 50, 20)
+  expect handovers.map(car => shown(train.locate(car.now))) == ["0-800 680/800", "5000-5100 40/100"]
+  expect shown(train.at(321)) == "5000-5100 99/100"
+  expect parked.length() == 80 and parked.room_to_back_up() == 80
+  train.push(1040, 40)
+  expect train.length() == 430 and shown(train.locate(handovers[1].now)) == "5000-5100 80/100"
+  train.push(1060, 20)
+  expect shown(train.locate(handovers[1].now)) == "0-800 680/800"
+}
+
+test "one train after another backs into a siding that it never drove along" {
+  var siding = new_siding()
+  for _ in 0..2 {
+    var (train, cars) = new_train()
+    expect train.couple(edit siding, 300).is_empty()
+    expect shown(train.locate(cars.c)) == "0-800 700/800"
+    expect train.length() == 1300 and train.room_to_back_up() == 1000
+    train.back_up(8200, 500)
+    expect shown(train.locate(cars.a)) == "9000-8000 700/1000"
+    expect shown(train.locate(cars.c)) == "9000-8000 500/1000"
+    expect train.back_up(0, 501) fails NoRoom { distance: 501, room: 500 }
+    expect siding.length() == 1000
+  }
+}
+
+test "coupling is refused for the name, then the distance, then a car in the way" {
+  var (train, _) = new_train(), namesake = Trail<Int>.new(0, name: 1)
+  var (parked, p, q) = parked_cars()
+  farthest = each(60, largest)  // The second would also make the train too long.
+  parked.move_follower(q, farthest)
+  expect train.couple(edit namesake, each(299, 300, 351)) fails :same_name
+  for joint in [Int.min_value(), -1, 351, Int.max_value()] {
+    expect train.couple(edit parked, joint) fails :off_the_trail
+  }
+
+  expect train.couple(edit parked, 299) fails :follower_in_the_way
+  expect_untouched(train)
+  expect readings(parked) == readings(parked_cars().0) and readings(namesake) == ["0"]
+  expect parked.distance_of(p) == 0 and parked.distance_of(q) == farthest
+}
+
+test "coupling may take a car to the largest distance, but no farther" {
+  var (train, _) = new_train()
+  var (parked, _, q) = parked_cars()
+  parked.move_follower(q, (1 << 62) - 301)
+  expect train.couple(edit parked, 301) fails :too_long
+  expect_untouched(train)
+  handovers = train.couple(edit parked, 300)
+  expect new_distances(train, handovers) == [300, largest]
+    and train.locate(handovers[1].now) is none
+}
+
+// Returns a trail with no followers, whose length is 2^63 - 2.
+fn longest_line() -> Trail<Int> {
+  var line = Trail<Int>.new(0, allowance: largest, name: 7)
+  car = line.add_follower(largest)
+  for sample in [1, 2] { line.push(sample, largest) }
+  line.remove_follower(car)
+  line
+}
+
+test "coupling may make a trail as long as the largest Int, but no longer" {
+  var line = longest_line(), siding = new_siding()
+  expect line.couple(edit siding, Int.max_value() - 999) fails :too_long
+  expect line.couple(edit siding, Int.max_value() - 1000).is_empty()
+  expect line.length() == Int.max_value() and shown(line.at(Int.max_value())) == "9000-8000 0/1000"
+
+  (rear, _) = line.uncouple(Int.max_value() - 1, -1, name: 3)
+  expect readings(rear) == ["-1", "9000-8000 0/1000"]
+  if each(true, false) {
+    line.push(3, largest)
+    expect line.length() == line.allowance
+  } else {
+    line.back_up(3, Int.max_value())
+    expect readings(line) == ["3"]
+  }
+}
+
+test "a joint beyond the largest distance is too far even for a car at the rear's head" {
+  var line = longest_line(), siding = new_siding()
+  _ = siding.add_follower(0)
+  expect line.couple(edit siding, largest + 1) fails :too_long
+  expect line.couple(edit siding, largest).size == 1
+}
+
 test "a refusal says what was wrong" {
-  expect CantShunt.all.map(refusal => "{refusal}")
-    == ["the two trails have the same name", "the trail doesn't reach that distance"]
+  expect CantShunt.all.map(refusal => "{refusal}") == [
+    "the two trails have the same name",
+    "the trail doesn't reach that distance",
+    "the front trail has a follower behind the joint",
+    "the coupled train would be too long",
+  ]
 }
