@@ -57,63 +57,76 @@ fn expect_unknown(edit real: Trail<Int>, stranger: Follower) {
   expect real.remove_follower(stranger) fails UnknownFollower {}
 }
 
+// A trail and its model. The followers are in the same order as the model's distances.
+type Train { real: Trail<Int>, followers: List<Follower>, model: Model }
+
+fn Train.new(start: Int, allowance: Int, name: Int) -> Train {
+  model = Model { places: [(start, start, 0, 1)], distances: [], allowance }
+  Train { real: Trail<Int>.new(start, allowance, name), followers: [], model }
+}
+
+fn Train.take_step(edit self, step: Step, sample: Int) {
+  match step {
+    :push(distance) => {
+      @real.push(sample, distance)
+      if distance > 0 { @model.go_forward(sample, distance, is_jump: false) }
+    }
+    :jump(distance) => {
+      @real.jump(sample, distance)
+      @model.go_forward(sample, distance, is_jump: true)
+    }
+    :back_up(distance) => if distance > @model.room() {
+      expect @real.back_up(sample, distance) fails NoRoom { .. }
+    } else {
+      @real.back_up(sample, distance)
+      if distance > 0 { @model.go_back(sample, distance) }
+    }
+    :add(distance) => {
+      @followers.push(@real.add_follower(distance))
+      @model.distances.push(distance)
+    }
+    :move(pick, distance) => if @followers.get(pick) is some(follower) {
+      if @model.distances[pick] is none {
+        expect @real.move_follower(follower, distance) fails UnknownFollower {}
+      } else {
+        @real.move_follower(follower, distance)
+        @model.distances[pick] = distance
+      }
+    }
+    :remove(pick) => if @followers.get(pick) is some(follower) {
+      if @model.distances[pick] is none {
+        expect @real.remove_follower(follower) fails UnknownFollower {}
+      } else {
+        @real.remove_follower(follower)
+        @model.distances[pick] = none
+      }
+    }
+  }
+}
+
+fn Train.expect_agreement(self) {
+  expect @real.length() == @model.places.size - 1 and @real.room_to_back_up() == @model.room()
+  for distance in -1..=@model.places.size {
+    expect place_of(@real.at(distance)) == @model.at(distance)
+  }
+
+  for index, follower in @followers {
+    expected = if @model.distances[index] is some(distance) { @model.at(distance) } else { none }
+    expect place_of(@real.locate(follower)) == expected
+    expect @real.distance_of(follower) == @model.distances[index]
+  }
+}
+
 fn compare(allowance: Int, steps: [Step], names: Names = Names { own: 0, other: 1 }) {
-  var real = Trail<Int>.new(-1, allowance, names.own), followers = List<Follower>()
+  var train = Train.new(-1, allowance, names.own)
   var other = Trail<Int>.new(-1, allowance, names.other), strangers = List<Follower>()
-  var model = Model { places: [(-1, -1, 0, 1)], distances: [], allowance }
 
   // Each step's number is its sample, so no two samples are alike.
   for sample, step in steps {
-    match step {
-      :push(distance) => {
-        real.push(sample, distance)
-        if distance > 0 { model.go_forward(sample, distance, is_jump: false) }
-      }
-      :jump(distance) => {
-        real.jump(sample, distance)
-        model.go_forward(sample, distance, is_jump: true)
-      }
-      :back_up(distance) => if distance > model.room() {
-        expect real.back_up(sample, distance) fails NoRoom { .. }
-      } else {
-        real.back_up(sample, distance)
-        if distance > 0 { model.go_back(sample, distance) }
-      }
-      :add(distance) => {
-        followers.push(real.add_follower(distance))
-        strangers.push(other.add_follower(distance))
-        model.distances.push(distance)
-      }
-      :move(pick, distance) => if followers.get(pick) is some(follower) {
-        if model.distances[pick] is none {
-          expect real.move_follower(follower, distance) fails UnknownFollower {}
-        } else {
-          real.move_follower(follower, distance)
-          model.distances[pick] = distance
-        }
-      }
-      :remove(pick) => if followers.get(pick) is some(follower) {
-        if model.distances[pick] is none {
-          expect real.remove_follower(follower) fails UnknownFollower {}
-        } else {
-          real.remove_follower(follower)
-          model.distances[pick] = none
-        }
-      }
-    }
-
-    for stranger in strangers { expect_unknown(edit real, stranger) }
-
-    expect real.length() == model.places.size - 1 and real.room_to_back_up() == model.room()
-    for distance in -1..=model.places.size {
-      expect place_of(real.at(distance)) == model.at(distance)
-    }
-
-    for index, follower in followers {
-      expected = if model.distances[index] is some(distance) { model.at(distance) } else { none }
-      expect place_of(real.locate(follower)) == expected
-      expect real.distance_of(follower) == model.distances[index]
-    }
+    train.take_step(step, sample)
+    if step is :add(distance) { strangers.push(other.add_follower(distance)) }
+    for stranger in strangers { expect_unknown(edit train.real, stranger) }
+    train.expect_agreement()
   }
 }
 
