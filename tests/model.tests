@@ -1,7 +1,7 @@
 // Runs generated journeys through the public interface, and compares the trail with a model that
 // shares none of its code.
 import random
-import trail { Follower, NoRoom, Reading, Trail, UnknownFollower }
+import trail { Follower, Handover, NoRoom, Reading, Trail, UnknownFollower }
 
 type Short = Int where 0 <= it <= 9
 type Pick = Int where 0 <= it <= 3
@@ -167,4 +167,116 @@ test "and on a long journey with a long train" {
   }
 
   compare(300, steps)
+}
+
+// Hands over the model's followers that are farther than `limit`, and checks the real list of them.
+fn Train.hand_over(edit self, edit other: Train, limit: Int, shift: Int, listed: [Handover]) {
+  var leavers = List<(Int, Int)>()
+  for index, entry in @model.distances {
+    if entry is some(distance) and distance > limit { leavers.push((distance, index)) }
+  }
+
+  leavers.sort()
+  expect listed.map(car => car.was) == leavers.map(((_, index)) => @followers[index])
+  other.followers.append(listed.map(car => car.now))
+  for (distance, index) in leavers {
+    @model.distances[index] = none
+    other.model.distances.push(distance + shift)
+  }
+}
+
+fn Train.uncouple(edit self, cut: Int, sample: Int, name: Int) -> Train? {
+  if @model.at(cut) is none {
+    expect @real.uncouple(cut, sample, name) fails :off_the_trail
+    return none
+  }
+
+  (real, listed) = @real.uncouple(cut, sample, name)
+  var rear = Train { real, followers: [], model: Model { ..@model, distances: [] } }
+  rear.model.go_back(sample, cut)
+  @hand_over(edit rear, cut, -cut, listed)
+  rear
+}
+
+fn Train.couple(edit self, edit rear: Train, joint: Int) {
+  if @model.at(joint) is none {
+    expect @real.couple(edit rear.real, joint) fails :off_the_trail
+  } else if @model.farthest() > joint {
+    expect @real.couple(edit rear.real, joint) fails :follower_in_the_way
+  } else {
+    listed = @real.couple(edit rear.real, joint)
+    behind = rear.model.places[..rear.model.places.size - 1]
+    @model.places = behind + @model.places.last_items(joint + 1)
+    rear.hand_over(edit self, -1, joint, listed)
+  }
+}
+
+// What one train of a yard does. A joint is given as the gap behind its last car, or most would be
+// refused.
+type Gap = Int where -1 <= it <= 4
+type Shunt = alone(Step) | uncouple(Short) | couple(Pick, Gap)
+
+const yard_size = 4
+
+fn compare_yard(shunts: [(Pick, Shunt)]) {
+  var yard = List.filled_by(yard_size, n => Train.new(-10 - n, allowance: 4 * n, name: -1 - n))
+  for n in 0..yard_size {
+    for step in [Step.add(n), :add(6), :push(9)] { yard[n].take_step(step, -1 - n) }
+  }
+
+  // Each shunt's number is its sample, and the name of any trail that it makes.
+  for number, (pick, shunt) in shunts {
+    match shunt {
+      :alone(step) => yard[pick].take_step(step, number)
+      :uncouple(cut) => if yard[pick].uncouple(cut, number, name: number) is some(rear) {
+        yard[(pick + 1) % yard_size] = rear
+      }
+      :couple(other, gap) => if other != pick {
+        joint = yard[pick].model.farthest() + gap
+        yard.edit_two(pick, other, (edit front, edit rear) => front.couple(edit rear, joint))
+      }
+    }
+
+    for train in yard {
+      train.expect_agreement()
+      for other in yard {
+        if other.real.name == train.real.name { continue }
+        expect other.followers.all(stranger => train.real.distance_of(stranger) is none)
+      }
+    }
+  }
+}
+
+test "a yard of trails agrees with its models after any shunting" (shunts: List<(Pick, Shunt)>) {
+  compare_yard(shunts)
+}
+
+test "and wherever a path of two small moves is cut, joined and crossed" {
+  distance = each(0..=4)
+  shunts: List<Shunt> = [
+    :alone(each(moves)),
+    :alone(each(moves)),
+    :alone(:remove(0)),  // This leaves no car ahead of the cut, so the gap is the joint.
+    :uncouple(distance),
+    :couple(each(1, 3), distance),
+    :alone(each(moves)),
+  ]
+
+  compare_yard(shunts.map(shunt => (2, shunt)))
+}
+
+test "and through a long day's shunting" {
+  var rng = random.new(7), shunts = List<(Pick, Shunt)>()
+  for _ in 0..5000 {
+    shunt: Shunt = match rng.below(10) {
+      0 => :uncouple(rng.below(10))
+      1 | 2 | 3 => :couple(rng.below(yard_size), rng.below(6) - 1)
+      4 => :alone(:add(rng.below(10)))
+      else => :alone(moves[rng.below(moves.size)])
+    }
+
+    shunts.push((rng.below(yard_size), shunt))
+  }
+
+  compare_yard(shunts)
 }
