@@ -1,5 +1,5 @@
 // Pulls a train of a million cars through the built package, and checks where each one is. That
-// takes about a second, and runs out of time if a call looks at every sample or every follower.
+// takes a few seconds, and runs out of time if a call looks at every sample or every follower.
 import trail { Follower, Trail }
 
 const car_count = 1_000_000
@@ -49,7 +49,20 @@ fn main() {
 
   if track.room_to_back_up() != 0 { panic("more than the allowance was kept") }
 
-  // Each car is the farthest one when it's uncoupled.
+  // The last car is dropped and picked up a million times.
+  for name in 1..=car_count {
+    cut = (car_count - 1) * spacing - 1 - name % spacing
+    var (parked, dropped) = track.uncouple(cut, head - cut, name)
+    check_car(parked, dropped[0].now, head - (car_count - 1) * spacing)
+    cars[car_count - 1] = track.couple(edit parked, cut)[0].now
+    check_time(started)
+  }
+
+  // So is all of the train behind the engine, once.
+  var (rear, _) = track.uncouple(0, head, name: -1)
+  for index, car in track.couple(edit rear, 0) { cars[index + 1] = car.now }
+
+  // Each car is the farthest one when it's removed.
   for index, car in reverse cars {
     check_car(track, car, head - index * spacing)
     track.remove_follower(car)

@@ -48,6 +48,8 @@ type Step =
   | remove(Calls)
   | push_far
   | jump_far
+  | take_rear(Calls)
+  | couple_siding(Calls)
 
 type Steps = List<Step> where it.size <= 6
 
@@ -66,6 +68,15 @@ fn journey(steps: [Step]) -> (Trail<Int>, Int) {
       :remove(calls) => for _ in 0..calls { path.remove_follower(carts.pop() else break) }
       :push_far => path.push(first, allowance)
       :jump_far => path.jump(first, allowance)
+      :take_rear(cut) => {
+        path = path.uncouple(min(cut, path.length()), first, name: index + 1).0
+        carts.clear()
+      }
+      :couple_siding(calls) => {
+        var siding = Trail<Int>.new(first, allowance, name: -1)
+        for n in 1..=calls { siding.push(first + n, 1) }
+        _ = path.couple(edit siding, 0)
+      }
     }
   }
 
@@ -89,9 +100,10 @@ test "a trail's memory depends on what it needs now, and not on its past" (steps
 }
 
 test "memory comes back however the history is lost" {
-  growth = each(Step.push(1500), :jump(1500))
-  loss = each(Step.push_far, :jump_far, :back_up(1490))
+  growth = each(Step.push(1500), :jump(1500), :couple_siding(1500))
+  loss = each(Step.push_far, :jump_far, :back_up(1490), :take_rear(1490), :couple_siding(10))
   check_memory_after([growth, loss])
+  check_memory_after([growth, :take_rear(0), loss])
 }
 
 test "memory comes back when followers are removed" {

@@ -1,4 +1,5 @@
-// The trail asks nothing of a sample's type but that it owns its data and can be dropped.
+// The trail asks nothing of a sample's type but that it owns its data and can be dropped. Only
+// uncoupling and coupling need to copy one.
 import trail { Trail }
 
 port Bin {
@@ -18,7 +19,7 @@ unique type Token { id: Int } cleanup Bin.add(id)
 
 fn dropped() -> List<Int> { Bin.add.calls.map(call => call.args.id).sorted() }
 
-test "every call works with samples that can't be copied" {
+test "every call but uncouple and couple works with samples that can't be copied" {
   var path = Trail<Token>.new(Token { id: 0 }, allowance: 5)
   cart = path.add_follower(4)
   path.push(Token { id: 1 }, 10)
@@ -80,4 +81,15 @@ test "a sample may be empty, optional, a float, a list or a variant" {
   expect carries(0.5, F64.infinity())
   expect carries<List<Text>>([], ["a", "b"])
   expect carries(Pose.parked, :named("a"))
+}
+
+test "a sample that owns memory outlives the trail that it was shunted from" {
+  var path = Trail<Text>.new("a", allowance: 10), engine = Trail<Text>.new("engine", name: 2)
+  path.push("b", 10)
+  var (rear, _) = path.uncouple(4, "cut", name: 1)
+  _ = take path
+  _ = engine.couple(edit rear, 0)
+  _ = take rear
+  place = try engine.at(1)
+  expect place.behind == "a" and place.ahead == "b" and place.fraction.numerator == 5
 }
