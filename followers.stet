@@ -2,7 +2,7 @@
 
 import sorted { SortedMap }
 import ./peak { Peak }
-import ./reading { Distance }
+import ./reading { Distance, max_distance }
 
 // Stands for a follower. A trail with a different name from the one that made it doesn't know it.
 pub type Follower { trail_name: Int, id: Int }
@@ -91,8 +91,41 @@ pub fn Followers.hand_over(
   limit: Int,
   shift: Int,
 ) -> List<Handover> {
+  proved require every follower: Follower {
+    if @distance_of(follower) is some(distance) and distance > limit {
+      0 <= distance + shift <= max_distance
+    }
+  }
+
+  claim @gave_up(result, old self, limit)
+  claim other.took_in(result, old other, old self, shift)
+  claim other.remembers_names_of(old other)
+
   var handovers = List<Handover>()
-  for (distance, id) in @farther_than(limit) {
+  leavers = @farther_than(limit)
+  for done, (distance, id) in leavers {
+    invariant handovers.size == done
+    invariant @trail_name == old @trail_name and other.trail_name == old other.trail_name
+    invariant @next_id == old @next_id and other.next_id == old other.next_id + done
+    invariant every i in 0..done {
+      handovers[i].was.trail_name == @trail_name
+        and handovers[i].was.id == leavers[i].1
+        and handovers[i].now.trail_name == other.trail_name
+        and handovers[i].now.id == old other.next_id + i
+    }
+
+    invariant every i in 0..done { @distance_of(handovers[i].was) is none }
+    invariant every i in 0..done { other.distance_of(handovers[i].now) == leavers[i].0 + shift }
+    invariant every follower: Follower {
+      @distance_of(follower) == (old self).distance_of(follower)
+        or any car in handovers { car.was == follower }
+    }
+
+    invariant every follower: Follower {
+      other.distance_of(follower) == (old other).distance_of(follower)
+        or any car in handovers { car.now == follower }
+    }
+
     was = Follower { trail_name: @trail_name, id }
     _ = @remove(was)
     handovers.push(Handover { was, now: other.add(distance + shift) })
@@ -103,6 +136,12 @@ pub fn Followers.hand_over(
 
 // Returns the (distance, id) of each follower that's farther than `limit`, in ascending order.
 fn Followers.farther_than(self, limit: Int) -> List<(Int, Int)> {
+  claim every key in result { key.0 > limit and @distances.get(key.1) == key.0 }
+  claim every id, distance in @distances { distance <= limit or result.has((distance, id)) }
+  claim every j in 0..result.size {
+    every i in 0..j { result[i] < result[j] }
+  }
+
   @by_distance.iter().greater_than((limit, Int.max_value())).map((key, _) => key)
 }
 
@@ -143,6 +182,51 @@ pub spec fn Followers.differs_only_in(self, follower: Follower, before: Follower
   every other: Follower {
     other == follower or @distance_of(other) == before.distance_of(other)
   }
+}
+
+// Whether the list has each follower that was farther than `limit` just once, by distance and then
+// by when it joined, and those are gone, and the rest are as they were.
+pub spec fn Followers.gave_up(self, list: [Handover], before: Followers, limit: Int) -> Bool {
+  (every car in list {
+    before.distance_of(car.was) is some(distance) and distance > limit
+  })
+    and (every j in 0..list.size {
+      every i in 0..j { before.rank(list[i].was) < before.rank(list[j].was) }
+    })
+    and every follower: Follower {
+      if before.distance_of(follower) is some(distance) and distance > limit {
+        @distance_of(follower) is none and any car in list { car.was == follower }
+      } else {
+        @distance_of(follower) == before.distance_of(follower)
+      }
+    }
+}
+
+spec fn Followers.rank(self, follower: Follower) -> (Int, Int) {
+  (@distance_of(follower) else 0, follower.id)
+}
+
+// Whether a new follower has joined for each one in the list, in order, and `shift` farther back
+// than it was in `source`, and the rest are as they were.
+pub spec fn Followers.took_in(
+  self,
+  list: [Handover],
+  before: Followers,
+  source: Followers,
+  shift: Int,
+) -> Bool {
+  (every car in list {
+    not before.has_named(car.now)
+      and source.distance_of(car.was) is some(distance)
+      and @distance_of(car.now) == distance + shift
+  })
+    and (every j in 0..list.size {
+      every i in 0..j { list[i].now.id < list[j].now.id }
+    })
+    and every follower: Follower {
+      @distance_of(follower) == before.distance_of(follower)
+        or any car in list { car.now == follower }
+    }
 }
 
 // Whether these are the same in all but their trail's name.

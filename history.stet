@@ -108,12 +108,24 @@ pub fn History.trim(edit self, reach: Int) {
 pub fn History.copy_behind<T: Owned + Copy>(self, cut: Int, take sample: T) -> History<T> {
   require 0 <= cut <= @length
 
+  claim result.length == @length - cut and identical(result.head(), old sample)
+  claim result.is_shifted(self, -cut)
+  claim result.ends_at_tail()
+
   target = @odometer() - cut
   var marks = Deque<Mark<T>>()
-  while @marks[marks.size].odometer < target { marks.push_back(@marks[marks.size]) }
+  while @marks[marks.size].odometer < target {
+    invariant marks.size < @marks.size and identical(marks.items(), @marks.items()[..marks.size])
+    invariant marks.size == 0 or @marks[marks.size - 1].odometer < target
+    decreases @marks.size - marks.size
+
+    marks.push_back(@marks[marks.size])
+  }
+
   marks.push_back(Mark { ..@marks[marks.size], odometer: target })
 
   var behind = History { marks, peak: Peak.new(), length: @length - cut }
+  prove behind.is_shifted(self, -cut)
   behind.jump(sample, 0)
   behind
 }
@@ -121,7 +133,12 @@ pub fn History.copy_behind<T: Owned + Copy>(self, cut: Int, take sample: T) -> H
 // Replaces the path that's behind `joint` with a copy of `rear`. The joint is a jump of no
 // distance, from the rear's head to this path.
 pub fn History.replace_behind<T: Owned + Copy>(edit self, joint: Int, rear: History<T>) {
-  require 0 <= joint <= @length
+  require 0 <= joint <= @length, rear.length <= Int.max_value()
+
+  claim @length == joint + rear.length
+  claim every back in 0..=joint { identical(@at(back), (old self).at(back)) }
+  claim @is_shifted(rear, joint)
+  claim @ends_at_tail()
 
   @trim(joint)
   if rear.length == 0 { return }
@@ -129,18 +146,44 @@ pub fn History.replace_behind<T: Owned + Copy>(edit self, joint: Int, rear: Hist
 
   // As in any jump on the spot, a head that's itself a landing can't be read again.
   count = rear.marks.size - if rear.marks[rear.marks.size - 1].link is :jump { 1 } else { 0 }
-  shift = @marks[0].odometer - rear.odometer()
+  tail = @marks[0].odometer
+  spec front = self
   for index in reverse 0..count {
+    invariant @marks.size == front.marks.size + count - index
+    invariant identical(@marks.items()[count - index..], front.marks.items())
+    invariant every i in 0..count - index {
+      @marks[i].is_moved(rear.marks[index + i], tail - rear.odometer())
+    }
+
     mark = rear.marks[index]
-    @marks.push_front(Mark { ..mark, odometer: mark.odometer + shift })
+    @marks.push_front(Mark {
+      ..mark,
+      odometer: rebased(mark.odometer, from: rear.odometer(), to: tail),
+    })
   }
 
   @length += rear.length
+  prove every back in 0..=joint { identical(@at(back), front.at(back)) } by {
+    @reads_as_front(front, back)
+  }
+
+  prove every back in joint + 1..=min(@length, Int.max_value()) {
+    identical(@at(back), rear.at(back - joint))
+  } by {
+    @reads_as_rear(rear, count, joint, back)
+  }
+
   @drop_marks_behind_tail()
 }
 
 // Makes the oldest mark a landing that's exactly at the tail, without changing any reading.
 fn History.land_at_tail(edit self) {
+  proved require @ends_at_tail()
+
+  claim @length == old @length and identical(@head(), (old self).head())
+  claim @is_shifted(old self, 0)
+  claim @marks[0].odometer == @odometer() - @length and @marks[0].link is :jump
+
   tail = @odometer() - @length
   if @marks.size > 1 and @marks[1].link is :stretch(start) {
     numerator = start.numerator + Int(tail - @marks[0].odometer)
@@ -188,6 +231,15 @@ fn History.odometer(self) -> i128 { @marks[@marks.size - 1].odometer }
 // This is a function of its own so that proved.stet can allow its overflow, and no other panic.
 fn History.odometer_after(self, distance: Distance) -> i128 { @odometer() + distance }
 
+// Converts an odometer from a path on which some place is at `from`, to one on which it's at `to`.
+fn rebased(odometer: i128, from: i128, to: i128) -> i128 {
+  if odometer.checked_sub(from) is some(offset) and to.checked_add(offset) is some(sum) {
+    return sum
+  }
+
+  panic("no run is long enough to fill the odometer")
+}
+
 // Returns the index of the newest mark that isn't ahead of the target.
 fn History.last_mark_up_to(self, target: i128) -> Int {
   require @marks[0].odometer <= target
@@ -230,6 +282,12 @@ pub spec fn History.shows_every_sample(self) -> Bool {
   every index in 0..@marks.size {
     any back: Int { shows(@at(back), @marks[index].sample) }
   }
+}
+
+spec fn Mark.is_moved(self, before: Mark<T>, shift: Int) -> Bool {
+  identical(@sample, before.sample)
+    and @link == before.link
+    and @odometer == before.odometer + shift
 }
 
 // Whether the odometers never go down, and no stretch covers more than its distance.

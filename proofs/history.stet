@@ -1,4 +1,5 @@
-// Why a history that ends at its tail holds no sample that can't be read.
+// Why a history that ends at its tail holds no sample that can't be read, and why a joined one
+// reads as its two parts did.
 
 part of history
 
@@ -39,4 +40,41 @@ proof fn History.marks_take_room(self, index: Int) {
   claim index == 0 or index <= 2 * (@marks[index].odometer - (@odometer() - @length))
 
   if index > 2 { @marks_take_room(index - 2) }
+}
+
+// Putting marks before the front's changes only the index of the one that a reading finds.
+proof fn History.reads_as_front(self, front: History<T>, back: Int) {
+  require 0 <= back <= min(front.length, Int.max_value()), front.length <= @length
+  require front.marks.size <= @marks.size
+  require identical(@marks.items()[@marks.size - front.marks.size..], front.marks.items())
+
+  claim identical(@at(back), front.at(back))
+
+  spec added = @marks.size - front.marks.size
+  spec index = front.last_mark_up_to(front.odometer() - back)
+  prove @odometer() == front.odometer()
+  prove identical(@marks[added + index], front.marks[index])
+  prove index + 1 == front.marks.size
+    or identical(@marks[added + index + 1], front.marks[index + 1])
+  prove @last_mark_up_to(@odometer() - back) == added + index
+}
+
+// The first `count` marks are the rear's. If its head was left out, the joint's landing stands in.
+proof fn History.reads_as_rear(self, rear: History<T>, count: Int, joint: Int, back: Int) {
+  require 0 <= joint < back <= min(@length, Int.max_value()), @length == joint + rear.length
+  require count
+    == rear.marks.size - if rear.marks[rear.marks.size - 1].link is :jump { 1 } else { 0 }
+  require count < @marks.size,
+    @marks[count].odometer == @odometer() - joint,
+    @marks[count].link is :jump
+  require every i in 0..count {
+    @marks[i].is_moved(rear.marks[i], @odometer() - joint - rear.odometer())
+  }
+
+  claim identical(@at(back), rear.at(back - joint))
+
+  spec index = rear.last_mark_up_to(rear.odometer() - (back - joint))
+  prove index < rear.marks.size - 1
+  prove @marks[index].odometer <= @odometer() - back < @marks[index + 1].odometer
+  prove @last_mark_up_to(@odometer() - back) == index
 }
