@@ -151,7 +151,15 @@ pub fn Followers.distance_of(self, follower: Follower) -> Distance? {
   @distances.get(follower.id)
 }
 
-pub fn Followers.is_empty(self) -> Bool { @distances.is_empty() }
+pub fn Followers.is_empty(self) -> Bool {
+  claim result == every follower: Follower { @distance_of(follower) is none }
+
+  prove every id, _ in @distances {
+    @distance_of(Follower { trail_name: @trail_name, id }) is not none
+  }
+
+  @distances.is_empty()
+}
 
 // Returns the farthest follower's distance, or 0 if there are no followers.
 pub fn Followers.farthest(self) -> Distance {

@@ -202,6 +202,24 @@ pub fn Trail.uncouple<T: Owned + Copy>(
   take sample: T,
   name: Int,
 ) -> (Trail<T>, List<Handover>) fails CantShunt {
+  claim fails == (name == @name or not 0 <= cut <= @length())
+  claim if fails CantShunt(refusal) {
+    refusal == if name == @name { :same_name } else { :off_the_trail }
+  }
+
+  claim if fails { identical(self, old self) } else { @has_path_of(old self) }
+  claim if succeeds {
+    result.0.name == name
+      and result.0.allowance == @allowance
+      and identical(result.0.head(), old sample)
+  }
+
+  claim if succeeds { @ends_with(result.0, cut) }
+  claim if succeeds {
+    @followers.gave_up(result.1, old @followers, cut)
+      and result.0.followers.took_in(result.1, Followers.new(name), old @followers, -cut)
+  }
+
   if name == @name { fail :same_name }
   if not 0 <= cut <= @length() { fail :off_the_trail }
 
@@ -216,6 +234,18 @@ pub fn Trail.uncouple<T: Owned + Copy>(
 // lists them. A rear that has none just lays track to back into.
 pub fn Trail.couple<T: Owned + Copy>(edit self, edit rear: Trail<T>, joint: Int) -> List<Handover>
     fails CantShunt {
+  claim fails == ((old self).why_not_couple(old rear, joint) is not none)
+  claim if fails CantShunt(refusal) { (old self).why_not_couple(old rear, joint) == refusal }
+  claim if fails { identical(self, old self) and identical(rear, old rear) }
+  claim @allowance == old @allowance and rear.name == old rear.name and rear.has_path_of(old rear)
+  claim rear.followers.remembers_names_of(old rear.followers)
+  claim every back in 0..=joint { identical(@at(back), (old self).at(back)) }
+  claim if succeeds { @ends_with(old rear, joint) }
+  claim if succeeds {
+    rear.followers.gave_up(result, old rear.followers, -1)
+      and @followers.took_in(result, old @followers, old rear.followers, joint)
+  }
+
   if rear.name == @name { fail :same_name }
   if not 0 <= joint <= @length() { fail :off_the_trail }
   if @followers.farthest() > joint { fail :follower_in_the_way }
@@ -266,6 +296,34 @@ pub spec fn Trail.differs_only_in(self, follower: Follower, before: Trail<T>) ->
   @followers.differs_only_in(follower, before.followers)
     and identical(@history, before.history)
     and @allowance == before.allowance
+}
+
+// Whether the path and the allowance are as they were.
+pub spec fn Trail.has_path_of(self, before: Trail<T>) -> Bool {
+  identical(@history, before.history) and @allowance == before.allowance
+}
+
+// Whether the path behind `place` is exactly the one behind the rear's head.
+pub spec fn Trail.ends_with(self, rear: Trail<T>, place: Int) -> Bool {
+  @length() == place + rear.length()
+    and every back in 1..=rear.length() { identical(@at(place + back), rear.at(back)) }
+}
+
+pub spec fn Trail.why_not_couple(self, rear: Trail<T>, joint: Int) -> CantShunt? {
+  if rear.name == @name { return :same_name }
+  if not 0 <= joint <= @length() { return :off_the_trail }
+  if @has_follower_beyond(joint) { return :follower_in_the_way }
+  if rear.has_follower_beyond((1 << 62) - 1 - joint) or joint + rear.length() > Int.max_value() {
+    return :too_long
+  }
+
+  none
+}
+
+spec fn Trail.has_follower_beyond(self, limit: Int) -> Bool {
+  any follower: Follower {
+    @distance_of(follower) is some(distance) and distance > limit
+  }
 }
 
 // Whether two trails are the same in all but name.
