@@ -3,7 +3,7 @@
 import sorted
 import ./followers
 import ./history
-import ./trail { Distance, Follower, Trail }
+import ./trail { Distance, Follower, Handover, Trail }
 
 pub type Move = push(Distance) | jump(Distance) | back_up(Distance)
 
@@ -159,11 +159,11 @@ pub fn the_allowance_is_there(edit trail: Trail<Int>, distance: Distance, pieces
 // Each sample counts the jumps before it, so a reading across a jump would have two that differ.
 // The leader needn't go back through a jump when it backs up past one.
 pub fn no_jump_is_blended(take trail: Trail<Int>, moves: [Move]) -> Trail<Int> {
-  proved require trail.length() == 0 and trail.head() == 0
+  proved require trail.length() == 0 or never_blends(trail)
 
   claim never_blends(result)
 
-  var jumps = 0
+  var jumps: Int = (trail.at(0) else panic("a trail has a head")).behind
   for move in moves {
     invariant never_blends(trail) and trail.head() == jumps
 
@@ -246,4 +246,166 @@ pub fn no_other_call_panics_or_hangs(trail: Trail<Int>, follower: Follower, back
   if trail.at(back) is some(place) {
     _ = (place.fraction.to_float(), place.fraction.between(place.behind, place.ahead))
   }
+}
+
+pub type Shunt = alone(Change) | uncouple(Int, Int, Int) | pick_up(Int) | be_picked_up(Int)
+
+fn shunt(edit trail: Trail<Int>, edit other: Trail<Int>, next: Shunt) {
+  match next {
+    :alone(change) => apply(edit trail, change)
+    :uncouple(cut, sample, name) => other = trail.uncouple(cut, sample, name).0
+    :pick_up(joint) => _ = trail.couple(edit other, joint)
+    :be_picked_up(joint) => _ = other.couple(edit trail, joint)
+  }
+}
+
+// Whether a follower is now on exactly one of two trails: where it was, or listed once on the
+// other.
+spec fn is_on_one_trail(
+  follower: Follower,
+  left: Trail<Int>,
+  joined: Trail<Int>,
+  list: [Handover],
+) -> Bool {
+  (left.distance_of(follower) is none) == (any car in list { car.was == follower })
+    and joined.distance_of(follower) is none
+    and (every car in list {
+      joined.distance_of(car.now) is not none and left.distance_of(car.now) is none
+    })
+    and every j in 0..list.size {
+      every i in 0..j { list[i].was != list[j].was and list[i].now != list[j].now }
+    }
+}
+
+pub fn uncoupling_keeps_every_car(
+  edit train: Trail<Int>,
+  cut: Int,
+  sample: Int,
+  name: Int,
+) -> (Trail<Int>, List<Handover>) {
+  claim if succeeds {
+    every follower: Follower {
+      (old train).distance_of(follower) is none
+        or is_on_one_trail(follower, train, result.0, result.1)
+    }
+  }
+
+  claim if succeeds {
+    every car in result.1 {
+      identical(result.0.locate(car.now), (old train).locate(car.was))
+    }
+  }
+
+  claim every follower: Follower {
+    train.distance_of(follower) is none
+      or identical(train.locate(follower), (old train).locate(follower))
+  }
+
+  train.uncouple(cut, sample, name)
+}
+
+pub fn coupling_keeps_every_car(
+  edit front: Trail<Int>,
+  edit rear: Trail<Int>,
+  joint: Int,
+) -> List<Handover> {
+  claim if succeeds {
+    every follower: Follower {
+      (old rear).distance_of(follower) is none or is_on_one_trail(follower, rear, front, result)
+    }
+  }
+
+  claim if succeeds {
+    every car in result {
+      if (old rear).distance_of(car.was) == 0 {
+        identical(front.locate(car.now), (old front).at(joint))
+      } else {
+        identical(front.locate(car.now), (old rear).locate(car.was))
+      }
+    }
+  }
+
+  claim every follower: Follower {
+    if (old front).distance_of(follower) is some(distance) {
+      front.distance_of(follower) == distance
+        and identical(front.locate(follower), (old front).locate(follower))
+    }
+  }
+
+  front.couple(edit rear, joint)
+}
+
+// Returns the lists of the cars that were dropped, and of those that were picked up.
+pub fn coupling_undoes_uncoupling(
+  edit train: Trail<Int>,
+  cut: Int,
+  sample: Int,
+  name: Int,
+) -> (List<Handover>, List<Handover>) {
+  require name != train.name, 0 <= cut <= train.length()
+
+  claim succeeds
+  claim train.length() == (old train).length()
+  claim train.room_to_back_up() == (old train).room_to_back_up()
+  claim every back: Int { identical(train.at(back), (old train).at(back)) }
+  claim if succeeds {
+    every dropped in result.0 {
+      any car in result.1 {
+        car.was == dropped.now
+          and train.distance_of(car.now) == (old train).distance_of(dropped.was)
+      }
+    }
+  }
+
+  var (rear, dropped) = train.uncouple(cut, sample, name)
+  (dropped, train.couple(edit rear, cut))
+}
+
+// With no_jump_is_blended, this covers any mix of moves and shunting.
+pub fn shunting_blends_no_jump(
+  edit front: Trail<Int>,
+  edit other: Trail<Int>,
+  cut: Int,
+  joint: Int,
+  sample: Int,
+  name: Int,
+) -> Trail<Int> {
+  proved require never_blends(front) and never_blends(other)
+
+  claim never_blends(front) and never_blends(other)
+  claim if succeeds { never_blends(result) }
+
+  _ = front.couple(edit other, joint) catch _ {}
+  front.uncouple(cut, sample, name).0
+}
+
+// A follower that has left a trail, by being removed or handed over, doesn't come back to it in a
+// later shunt, whichever end of a coupling the trail is.
+pub fn shunting_brings_nobody_back(
+  edit trail: Trail<Int>,
+  edit other: Trail<Int>,
+  gone: Follower,
+  shunts: [Shunt],
+) {
+  proved require trail.has_named(gone) and trail.distance_of(gone) is none
+
+  claim trail.distance_of(gone) is none
+
+  for next in shunts {
+    invariant trail.has_named(gone) and trail.distance_of(gone) is none
+
+    shunt(edit trail, edit other, next) catch _ {}
+  }
+}
+
+pub fn no_shunt_panics_or_hangs(edit trail: Trail<Int>, edit other: Trail<Int>, next: Shunt) {
+  claim never panics except [
+    history.History.odometer_after,
+    history.rebased,
+    followers.Followers.new_id,
+    sorted.SortedMap.count_one_more,
+  ]
+  claim terminates
+
+  shunt(edit trail, edit other, next)
 }
