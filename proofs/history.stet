@@ -50,13 +50,7 @@ proof fn History.reads_as_front(self, front: History<T>, back: Int) {
 
   claim identical(@at(back), front.at(back))
 
-  spec added = @marks.size - front.marks.size
-  spec index = front.last_mark_up_to(front.odometer() - back)
   prove @odometer() == front.odometer()
-  prove identical(@marks[added + index], front.marks[index])
-  prove index + 1 == front.marks.size
-    or identical(@marks[added + index + 1], front.marks[index + 1])
-  prove @last_mark_up_to(@odometer() - back) == added + index
 }
 
 // The first `count` marks are the rear's. If its head was left out, the joint's landing stands in.
@@ -74,7 +68,5 @@ proof fn History.reads_as_rear(self, rear: History<T>, count: Int, joint: Int, b
   claim identical(@at(back), rear.at(back - joint))
 
   spec index = rear.last_mark_up_to(rear.odometer() - (back - joint))
-  prove index < rear.marks.size - 1
-  prove @marks[index].odometer <= @odometer() - back < @marks[index + 1].odometer
   prove @last_mark_up_to(@odometer() - back) == index
 }
