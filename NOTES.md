@@ -14,7 +14,7 @@
 8. A removed `Follower` never comes to mean another follower of that trail.
 9. A follower from a trail with a different name never reads, moves or removes one of this trail's followers, whatever either trail has been through.
 10. A call that's refused changes nothing.
-11. A trail's name makes no difference to its readings, its length or its room to back up.
+11. A trail's name makes no difference to its readings, its length or its room to back up, though shunting is refused between two trails with one name.
 12. Uncoupling and coupling never lose or duplicate a follower, or change its reading, apart from one at the rear's very head.
 13. Uncoupling and at once coupling again at the same distance gives back every reading, the length and the room to back up.
 14. All of these rules hold after any amount of uncoupling and coupling.

@@ -1,5 +1,5 @@
 # trail
-A history of a leader's path, read by distance behind its head, for train cars, towed carts and ribbons that must go exactly where the leader went. You push samples of any type, each with the whole-number distance since the last. The trail gives each follower the two samples around it and the exact fraction between them. It handles stops, backing up and jumps, and keeps only the history that's needed.
+A history of a leader's path, read by distance behind its head, for train cars, towed carts and ribbons that must go exactly where the leader went. You push samples of any type, each with the whole-number distance since the last. The trail gives each follower the two samples around it and the exact fraction between them. It handles stops, backing up, jumps and shunting, and keeps only the history that's needed.
 
 Add it with `stet add DIR local/trail`, where DIR is this folder. Then:
 
@@ -36,12 +36,14 @@ demo/main.stet draws a train that turns a corner, goes through a portal and back
 | `distance_of(follower)` | Returns its distance, or none if the trail doesn't know it. |
 | `locate(follower)` | Returns its `Reading`, or none if the trail doesn't reach it yet or doesn't know it. |
 | `at(distance)`, `length()` | Read any place from 0 to `length()` behind the head. |
+| `uncouple(cut, sample, name)` | Returns a new trail for the followers that are farther than the cut, and a list of them. See Shunting. |
+| `couple(edit rear, joint)` | Joins another trail on behind the joint, takes its followers, and returns a list of them. |
 
 A `Reading` borrows the samples `behind` and `ahead`, and has a `fraction` with a `numerator` and a `denominator`. At the head and along a jump, both samples are the same one. `fraction.to_float()` is for blending floats, and `fraction.between(a, b)` blends whole numbers, rounding down.
 
 - A follower has no reading until the leader has gone its distance, and until then the leader can't back up. To start with a whole train, push the track that it stands on. To bunch followers at the start, read `at(min(distance, path.length()))`.
-- Choose a small unit, and carry what rounding leaves over to the next push, or a slow leader will seem to stand still. Each distance is from 0 to 2^62 - 1, and one outside that panics, except that `at` takes any Int and `back_up` has no upper limit. The leader's total can be far more.
-- A sample needn't be one that can be copied or compared. It has to own its data (a Text, and not a Str), and can't be a `must finish` type, since the trail drops it.
+- Choose a small unit, and carry what rounding leaves over to the next push, or a slow leader will seem to stand still. Each distance is from 0 to 2^62 - 1, and one outside that panics, except that `at`, `uncouple` and `couple` take any Int and `back_up` has no upper limit. The leader's total can be far more.
+- A sample needn't be one that can be copied or compared, except that `uncouple` and `couple` copy. It has to own its data (a Text, and not a Str), and can't be a `must finish` type, since the trail drops it.
 - A reading is a binary search of the kept samples. Moving the leader takes constant time (amortized), however many followers there are.
 
 ## Several trails
@@ -65,6 +67,50 @@ A copy of a trail has the same name, and knows the followers that the original h
 
 Two trails with one name, such as two unnamed ones or a trail and its copy, can't be told apart. A follower that was added to one may read, move or remove a different follower of the other. So when you roll back, drop the followers that were added since the save.
 
+## Shunting
+This train drops a car, pulls away, and comes back for it:
+
+```stet
+import local/trail { Trail }
+
+fn main() {
+  var train = Trail<Int>.new(0, allowance: 200, name: 1)
+  var car = train.add_follower(150)
+  train.push(1000, 1000)  // Each sample is a position on a straight line.
+
+  // Cut 100 behind the head, which is at 900. A car gets a new Follower when it changes trails.
+  var (parked, dropped) = train.uncouple(100, 900, name: 2)
+  car = dropped[0].now
+  train.push(1060, 60)
+
+  // Going forward trimmed the trail. The allowance covers the 60 back and the 100 to the joint.
+  train.back_up(1000, 60)
+  for handover in train.couple(edit parked, 100) {
+    if handover.was == car { car = handover.now }
+  }
+
+  if train.locate(car) is some(place) {
+    x = place.fraction.between(place.behind, place.ahead)
+    Console.print("The car is still at {x}")  // The car is still at 850
+  }
+}
+```
+
+- `uncouple` gives the new trail the same allowance and all of the path behind the cut. Its head is your sample, which is never blended with that path. A follower that's exactly at the cut stays.
+- `couple` replaces the path behind the joint with the rear's, and followers cross the joint as they do a jump of no distance. One that was at the rear's head reads the front's path at the joint. A rear with no followers just lays track, such as a siding to back into.
+- Each call lists a `Handover { was, now }` for each follower that changed trails, nearest first, with ties in the order that they joined the trail they're leaving. That trail treats them as removed and keeps its path, so one siding can serve many trains. Neither call trims.
+- Give each uncoupled trail a name that you haven't used, or the followers of an earlier trail with that name may pass for its own.
+- The time goes by the followers and samples behind the cut or joint (amortized), and not by the train ahead of it. That includes the track under cars that you dropped earlier, until the leader goes forward and trims it. So to split a long standing train into single cars, cut it in halves.
+
+A refusal changes no trail. It's a `CantShunt`, and is the first of these that applies:
+
+| Refusal | When |
+|-|-|
+| `:same_name` | The two names are the same. |
+| `:off_the_trail` | The cut or joint is outside 0 to `length()`. |
+| `:follower_in_the_way` | In coupling, a follower of the front is farther than the joint. |
+| `:too_long` | In coupling, a follower's distance would pass 2^62 - 1, or the length would pass 2^63 - 1. |
+
 ## What's proved
 For any journey:
 - Going forward or back shifts the kept path by exactly that distance, and changes no reading behind the new part. A new stretch reads as its two samples and the exact fraction, so followers don't drift at any speed.
@@ -75,10 +121,16 @@ For any journey:
 - Backing up by more than 0 is refused exactly when it would leave the head or a follower beyond what's kept. A refusal changes nothing, and reports the distance asked for and the room there was. No move of the leader takes a follower off the trail.
 - Adding, moving or removing a follower changes neither the path nor any other follower. A trail never gives out the same `Follower` twice, so a removed one stays unknown.
 - A follower from a trail with a different name has no reading and no distance, and moving or removing it is refused, whatever either trail has been through. It's never equal to one of this trail's. No call changes a trail's name.
-- A trail's name makes no difference to its readings, its length or its room to back up.
+- Two trails that differ only in name have the same readings, length and room to back up after the same moves and changes of followers.
 - Refusing to move or remove a follower changes nothing.
 - `between` is exact, apart from rounding down. `to_float` is from 0 to 1, is 0 only if the numerator is, and is right to about 15 significant digits.
 - With distances in range, no call hangs, and none panics unless the 128-bit odometer or a count of followers overflows.
+
+For uncoupling and coupling any trails:
+- The paths read exactly as Shunting says, the right followers are handed over and listed in order, and each refusal comes just when the table says and changes nothing.
+- No follower is lost or duplicated, and none has its reading changed, apart from one at the rear's very head.
+- Uncoupling and at once coupling again at the same distance succeeds, and gives back every reading, each car's distance, the length and the room to back up.
+- Shunting blends no jump or joint, and never brings back a `Follower` that left. The rules above on stops, trimming, backing up and unknown followers hold after it.
 
 ## Where the proofs stop
 - They're for samples of Int. The calls that the demo makes are also proved, one at a time, for its Point. Other types run the same code, which never looks inside a sample.
@@ -92,11 +144,11 @@ That a distance is in range. tests/ranges.tests tries each call on both sides of
 
 ## What's only tested
 - That other types of sample work, and that one which can't be copied is dropped once, as soon as no reading shows it (tests/samples.tests).
-- That a trail gives memory back as it loses samples or followers, and that one which is short or fairly steady stops allocating (tests/memory.tests).
+- That a trail gives memory back as it loses samples or followers, even after shunting, and that one which is short or fairly steady stops allocating (tests/memory.tests).
 - That the examples above print what they show, in a new project that grants the package nothing (test/readme.sh).
 - That a copy has its original's name and followers (tests/names.tests).
 - That a user's code can't forge a `Follower`, make one pass for another trail's, or change a trail except through its methods (test/misuse.sh).
-- Speed, and only roughly: a train of a million cars has to finish its journey in a minute (test/long_train.stet).
+- Speed, and only roughly: a train of a million cars has to finish its journey in a minute, and drop and pick up its last car a million times on the way (test/long_train.stet).
 - The default arguments, the failures' wording, and that `to_float` never goes back along a stretch.
 
-tests/model.tests also compares generated journeys with a plain list of every place. To run everything, use `stet prove --thorough` and `stet test --thorough --scripts`.
+tests/model.tests also compares generated journeys, and a yard of shunted trains, with a plain list of every place. To run everything, use `stet prove --thorough` and `stet test --thorough --scripts`.
