@@ -1,10 +1,10 @@
 # Notes
 
 ## Open questions about the spec
-- Should dropping car after car from a standing train be quick too? Uncoupling doesn't trim, and each new trail has all of the path behind its cut, so each drop copies the track under the cars that were dropped since the leader last went forward. I took "not in proportion to the whole train" to mean that nothing ahead of the cut adds to the time. Avoiding the copy would need trails that share their samples.
+- What should carrying straight on do when no stretch ends at the head? That's so after a jump or backing up, on a newly uncoupled trail, and after coupling at 0. The ticket only excepts a length of 0 and the denominator's limit, but replacing such a head would blend across a jump or a joint (rule 3), or move the followers on a stretch that was cut short (rule 1). So it simply goes forward there, and the next call lengthens that new stretch.
 
 ## Rules that must always hold
-1. A follower goes exactly where its leader went, whatever the leader's speed, forward and backward.
+1. A follower goes exactly where its leader went, whatever the leader's speed, forward and backward. Where the leader carries straight on, the trail takes the user's word that the track is straight.
 2. Standing still never changes where a follower is.
 3. No reading blends samples from opposite sides of a jump.
 4. Trimming always keeps enough for the farthest follower plus the declared reversing allowance.
@@ -18,10 +18,12 @@
 12. Uncoupling and coupling never lose or duplicate a follower, or change its reading, apart from one at the rear's very head.
 13. Uncoupling and at once coupling again at the same distance gives back every reading, the length and the room to back up.
 14. All of these rules hold after any amount of uncoupling and coupling.
+15. Carrying straight on leaves the same head, length and room to back up as going forward would.
+16. However many times in a row the leader carries straight on, the trail gains at most one sample, short of the denominator's limit.
 
 ## Other rules that a user would notice
 - The trail is cut at an exact distance, and not at a sample, so how far the leader can back up doesn't depend on how its samples were spaced.
-- Trimming happens only when the leader goes forward or jumps. Removing a follower, or moving it nearer, leaves its history there until then.
+- Trimming happens only when the leader goes forward, carries straight on or jumps. Removing a follower, or moving it nearer, leaves its history there until then.
 - A follower may be added or moved beyond what's kept. It has no reading until the trail has grown to reach it.
 - "Beyond what's kept" is measured from the farthest follower, even one that the trail hasn't reached. The leader can't back up until the trail has passed it, even if nothing has been trimmed.
 - The sample given to `back_up` is the new head, and is never blended with the older path. If it's off that path, followers step across to it at the turning point.
@@ -32,4 +34,5 @@
 - A joint is crossed as a jump of no distance is, and exactly at the joint the reading is the front's. That may be partway between two of the front's samples.
 - A follower that's handed over joins its new trail then, after those that are already there, and in the order of the list. Moving a follower doesn't change when it joined.
 - A rear with no followers can be coupled at a joint beyond 2^62 - 1, since that limit is only on followers.
-- Track that coupling lays is trimmed like any other, the next time that the leader goes forward or jumps.
+- Track that coupling lays is trimmed like any other, the next time that the leader goes forward, carries straight on or jumps.
+- If a joint is partway along the head's stretch, carrying straight on changes that stretch only as far back as the joint. That's so even if the path behind it was uncoupled from the same stretch.
