@@ -3,7 +3,7 @@
 part proofs/history
 
 import ./peak { Peak }
-import ./reading { Distance, Fraction, Reading, is_between, is_on, shows }
+import ./reading { Distance, Fraction, Reading, is_between, is_on, max_distance, shows }
 
 // How the leader reached a mark from the one before it. Only a stretch may be blended, and it holds
 // the fraction that's read at the earlier mark. That's 0, unless a joint has cut off its start.
@@ -47,6 +47,23 @@ pub fn History.advance(edit self, take sample: T, distance: Distance) {
   start = Fraction { numerator: 0, denominator: distance }
   @marks.push_back(Mark { sample, odometer: @odometer_after(distance), link: :stretch(start) })
   @length += distance
+}
+
+// Moves the head forward to a sample that takes its place, which lengthens the stretch that it
+// ends. If it ends none, or the denominator would be too large, this just advances. A landing has
+// to stay, or the sample would be blended with the far side of the jump.
+pub fn History.lengthen(edit self, take sample: T, distance: Distance) {
+  if distance == 0 { return }
+  last = @marks.size - 1
+  if @length > 0
+      and @marks[last].link is :stretch(start)
+      and distance <= max_distance - start.denominator {
+    longer = Fraction { ..start, denominator: start.denominator + distance }
+    @marks[last] = Mark { sample, odometer: @odometer_after(distance), link: :stretch(longer) }
+    @length += distance
+  } else {
+    @advance(sample, distance)
+  }
 }
 
 // Moves the head to a sample that mustn't be blended with the ones before it.

@@ -35,6 +35,13 @@ test "standing still changes no reading, even if the samples jitter" {
   expect history.marks.size == 3
 }
 
+test "lengthening a stretch replaces the head's sample" {
+  var history = abc()
+  for sample in ["d", "e"] { history.lengthen(sample, 3) }
+  expect [1, 7, 11].map(back => shown(history.at(back))) == ["b-e 9/10", "b-e 3/10", "a-b 9/10"]
+  expect history.marks.map(mark => mark.sample) == ["a", "b", "e"]
+}
+
 test "a jump of no distance is crossed at once, and never blended" {
   var history = abc()
   history.jump("x", 0)
@@ -170,13 +177,14 @@ test "a joint keeps no sample that it hides" {
 }
 
 type Short = Int where 0 <= it <= 3
-type Move = advance(Short) | jump(Short) | retract(Short) | trim(Short)
+type Move = advance(Short) | lengthen(Short) | jump(Short) | retract(Short) | trim(Short)
 
 test "every sample that's kept shows in some reading" (moves: List<Move>) {
   var history = History<Int>.new(-1)
   for sample, move in moves {
     match move {
       :advance(distance) => history.advance(sample, distance)
+      :lengthen(distance) => history.lengthen(sample, distance)
       :jump(distance) => history.jump(sample, distance)
       :retract(distance) => if distance <= history.length { history.retract(sample, distance) }
       :trim(reach) => history.trim(reach)

@@ -91,6 +91,17 @@ pub fn Trail.push(edit self, take sample: T, distance: Distance) {
   @history.trim(reach)
 }
 
+// Goes forward as `push` does, but `sample` takes the place of the head's, so the stretch that ends
+// there gets longer. It's for the caller to judge that the track is straight. This is just a `push`
+// if no stretch ends at the head, as after a jump or backing up, or if the denominator would pass
+// the largest Distance.
+pub fn Trail.carry_straight_on(edit self, take sample: T, distance: Distance) {
+  if distance == 0 { return }
+  reach = @reach()
+  @history.lengthen(sample, distance)
+  @history.trim(reach)
+}
+
 // Records that the leader jumped to `sample`, which will never be blended with an earlier one. If
 // the jump counts as some distance, each follower waits that long at the takeoff.
 pub fn Trail.jump(edit self, take sample: T, distance: Distance = 0) {
@@ -179,8 +190,8 @@ pub fn Trail.move_follower(edit self, follower: Follower, distance: Distance)
   if not @followers.move(follower, distance) { fail UnknownFollower {} }
 }
 
-// Removes a follower. The history that only it needed is kept until the leader next goes forward or
-// jumps, so another can take its place.
+// Removes a follower. The history that only it needed is kept until the leader next goes forward,
+// carries straight on or jumps, so another can take its place.
 pub fn Trail.remove_follower(edit self, follower: Follower) fails UnknownFollower {
   claim fails == ((old self).distance_of(follower) is none)
   claim @distance_of(follower) is none and @differs_only_in(follower, old self)

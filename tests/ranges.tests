@@ -3,7 +3,7 @@ import sim
 import tasks
 import trail { NoRoom, Trail }
 
-type Call = new | push | jump | back_up | add_follower | move_follower
+type Call = new | push | carry_straight_on | jump | back_up | add_follower | move_follower
 
 const largest = (1 << 62) - 1
 
@@ -15,6 +15,7 @@ fn make(call: Call, distance: Int) {
   match call {
     :new => _ = Trail<Int>.new(0, allowance: distance)
     :push => path.push(2, distance)
+    :carry_straight_on => path.carry_straight_on(2, distance)
     :jump => path.jump(2, distance)
     :back_up => path.back_up(2, distance)
     :add_follower => _ = path.add_follower(distance)
