@@ -8,6 +8,7 @@ type Pick = Int where 0 <= it <= 3
 
 type Step =
   | push(Short)
+  | carry_straight_on(Short)
   | jump(Short)
   | back_up(Short)
   | add(Short)
@@ -22,8 +23,8 @@ data Names { own: Int, other: Int } where own != other
 type Place = (Int, Int, Int, Int)
 
 // The model writes down the place at every unit of distance, with the head last. A removed
-// follower's distance is none.
-type Model { places: List<Place>, distances: List<Int?>, allowance: Int }
+// follower's distance is none. `straight` is how far back the stretch that ends at the head begins.
+type Model { places: List<Place>, distances: List<Int?>, allowance: Int, straight: Int = 0 }
 
 fn Model.farthest(self) -> Int { @distances.filter_map(distance => distance).max() else 0 }
 
@@ -37,6 +38,26 @@ fn Model.go_forward(edit self, sample: Int, distance: Int, is_jump: Bool) {
     @places.push(if is_jump { (head, head, 0, 1) } else { (head, sample, covered, distance) })
   }
 
+  @straight = if is_jump { 0 } else { distance }
+  @arrive(sample)
+}
+
+fn Model.carry_straight_on(edit self, sample: Int, distance: Int) {
+  kept = min(@straight, @places.size - 1)
+  if kept == 0 { return @go_forward(sample, distance, is_jump: false) }
+
+  _ = @places.pop()
+  (start, _, _, span) = @places[@places.size - 1]
+  for edit place in @places[@places.size - kept..] {
+    place = (start, sample, place.2, span + distance)
+  }
+
+  for covered in span..span + distance { @places.push((start, sample, covered, span + distance)) }
+  @straight = kept + distance
+  @arrive(sample)
+}
+
+fn Model.arrive(edit self, sample: Int) {
   @places.push((sample, sample, 0, 1))
   while @places.size - 1 > @farthest() + @allowance { _ = @places.remove(0) }
 }
@@ -44,6 +65,7 @@ fn Model.go_forward(edit self, sample: Int, distance: Int, is_jump: Bool) {
 fn Model.go_back(edit self, sample: Int, distance: Int) {
   @places.truncate(@places.size - 1 - distance)
   @places.push((sample, sample, 0, 1))
+  @straight = 0
 }
 
 fn place_of(found: Reading<Int>?) -> Place? {
@@ -70,6 +92,10 @@ fn Train.take_step(edit self, step: Step, sample: Int) {
     :push(distance) => {
       @real.push(sample, distance)
       if distance > 0 { @model.go_forward(sample, distance, is_jump: false) }
+    }
+    :carry_straight_on(distance) => {
+      @real.carry_straight_on(sample, distance)
+      if distance > 0 { @model.carry_straight_on(sample, distance) }
     }
     :jump(distance) => {
       @real.jump(sample, distance)
@@ -142,6 +168,7 @@ const moves: List<Step> = [
   :push(0),
   :push(1),
   :push(3),
+  :carry_straight_on(2),
   :jump(0),
   :jump(2),
   :back_up(1),
@@ -159,9 +186,10 @@ test "and on a long journey with a long train" {
   var rng = random.new(7), steps = List<Step>()
   for _ in 0..2000 {
     distance = rng.below(4)
-    steps.push(match rng.below(10) {
+    steps.push(match rng.below(12) {
       0 => :jump(distance)
       1 | 2 => :back_up(distance)
+      3 | 4 => :carry_straight_on(distance)
       else => :push(distance)
     })
   }
@@ -207,6 +235,7 @@ fn Train.couple(edit self, edit rear: Train, joint: Int) {
     listed = @real.couple(edit rear.real, joint)
     behind = rear.model.places[..rear.model.places.size - 1]
     @model.places = behind + @model.places.last_items(joint + 1)
+    @model.straight = min(@model.straight, joint)
     rear.hand_over(edit self, -1, joint, listed)
   }
 }
