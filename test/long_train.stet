@@ -33,6 +33,13 @@ fn main() {
     check_time(started)
   }
 
+  // It then carries straight on until a third of the train is on one stretch.
+  for _ in 0..car_count {
+    head += 1
+    track.carry_straight_on(head, 1)
+    check_time(started)
+  }
+
   // Each call that's left is made a million times too. A jump of 1 skips no place on the track.
   for index, car in cars {
     track.back_up(head - 1, 1)

@@ -37,16 +37,29 @@ test "a trail gives back the memory of history that it has trimmed" {
   expect 0 < held <= spare_bytes
 }
 
+test "a long train that creeps along a straight allocates nothing after its first move" {
+  var path = Trail<Int>.new(0)
+  _ = path.add_follower(150_000)
+  path.carry_straight_on(1, 1)
+  allocated = sim.bytes_allocated(() => {
+    for place in 2..=200_000 { path.carry_straight_on(place, 1) }
+  })
+
+  expect allocated == 0 and path.length() == 150_000
+}
+
 // Each step makes up to this many calls, and a few steps can outgrow spare_bytes.
 type Calls = Int where 0 <= it <= 1500
 
 type Step =
   | push(Calls)
+  | carry_straight_on(Calls)
   | jump(Calls)
   | back_up(Calls)
   | add(Calls)
   | remove(Calls)
   | push_far
+  | carry_on_far
   | jump_far
   | take_rear(Calls)
   | couple_siding(Calls)
@@ -62,11 +75,13 @@ fn journey(steps: [Step]) -> (Trail<Int>, Int) {
     first = index * allowance
     match step {
       :push(calls) => for n in 0..calls { path.push(first + n, 1) }
+      :carry_straight_on(calls) => for n in 0..calls { path.carry_straight_on(first + n, 1) }
       :jump(calls) => for n in 0..calls { path.jump(first + n, 1) }
       :back_up(calls) => for n in 0..min(calls, path.length()) { path.back_up(first + n, 1) }
       :add(calls) => for _ in 0..calls { carts.push(path.add_follower(0)) }
       :remove(calls) => for _ in 0..calls { path.remove_follower(carts.pop() else break) }
       :push_far => path.push(first, allowance)
+      :carry_on_far => path.carry_straight_on(first, allowance)
       :jump_far => path.jump(first, allowance)
       :take_rear(cut) => {
         path = path.uncouple(min(cut, path.length()), first, name: index + 1).0
@@ -101,7 +116,14 @@ test "a trail's memory depends on what it needs now, and not on its past" (steps
 
 test "memory comes back however the history is lost" {
   growth = each(Step.push(1500), :jump(1500), :couple_siding(1500))
-  loss = each(Step.push_far, :jump_far, :back_up(1490), :take_rear(1490), :couple_siding(10))
+  loss = each(
+    Step.push_far,
+    :carry_on_far,
+    :jump_far,
+    :back_up(1490),
+    :take_rear(1490),
+    :couple_siding(10),
+  )
   check_memory_after([growth, loss])
   check_memory_after([growth, :take_rear(0), loss])
 }

@@ -33,8 +33,17 @@ test "every call but uncouple and couple works with samples that can't be copied
   expect (try path.at(0)).behind.id == 3
 }
 
+test "carrying straight on drops each sample that it replaces" {
+  var train = Trail<Token>.new(Token { id: 0 }, allowance: 50, name: 1)
+  for distance in [30, 150] { _ = train.add_follower(distance) }
+  for id in [100, 200] { train.push(Token { id }, 100) }
+  for id in 201..=1200 { train.carry_straight_on(Token { id }, 1) }
+  expect dropped() == [0] + List.filled_by(1000, n => 200 + n)
+  expect readable(train) == Set.of([100, 1200])
+}
+
 type Short = Int where 0 <= it <= 4
-type Step = push(Short) | jump(Short) | back_up(Short) | move(Short)
+type Step = push(Short) | carry_straight_on(Short) | jump(Short) | back_up(Short) | move(Short)
 
 fn readable(path: Trail<Token>) -> Set<Int> {
   var ids = Set<Int>()
@@ -51,6 +60,7 @@ test "a sample is dropped once, as soon as no reading shows it" (steps: List<Ste
   for id, step in steps {
     match step {
       :push(distance) => path.push(Token { id }, distance)
+      :carry_straight_on(distance) => path.carry_straight_on(Token { id }, distance)
       :jump(distance) => path.jump(Token { id }, distance)
       :back_up(distance) => path.back_up(Token { id }, distance) catch _ {}
       :move(distance) => path.move_follower(cart, distance)
