@@ -53,6 +53,15 @@ pub fn History.advance(edit self, take sample: T, distance: Distance) {
 // ends. If it ends none, or the denominator would be too large, this just advances. A landing has
 // to stay, or the sample would be blended with the far side of the jump.
 pub fn History.lengthen(edit self, take sample: T, distance: Distance) {
+  require @length <= Int.max_value()
+
+  claim @length == old @length + distance
+  claim if distance == 0 {
+    identical(self, old self)
+  } else {
+    identical(@head(), old sample) and @is_lengthened(old self, distance)
+  }
+
   if distance == 0 { return }
   last = @marks.size - 1
   if @length > 0
@@ -116,6 +125,7 @@ pub fn History.trim(edit self, reach: Int) {
   claim @length == min(old @length, reach) and identical(@head(), (old self).head())
   claim @is_shifted(old self, 0)
   claim @ends_at_tail()
+  claim @has_newest_marks_of(old self)
 
   @length = min(@length, reach)
   @drop_marks_behind_tail()
@@ -216,6 +226,7 @@ fn History.drop_marks_behind_tail(edit self) {
   claim @length == old @length and identical(@head(), (old self).head())
   claim @is_shifted(old self, 0)
   claim @ends_at_tail()
+  claim @has_newest_marks_of(old self)
 
   tail = @odometer() - @length
   while @marks.size > 1 and @marks[1].odometer <= tail { _ = @marks.pop_front() }
@@ -285,6 +296,50 @@ pub spec fn History.is_shifted(self, before: History<T>, moved: Int) -> Bool {
       identical(@at(back), before.at(back - moved))
     }
   }
+}
+
+// The denominator of the stretch that ends at the head, or 0 if none does.
+pub spec fn History.head_span(self) -> Int {
+  claim result == 0 or (@at(1) is some(last) and last.fraction.denominator == result)
+
+  if @length > 0 and @marks[@marks.size - 1].link is :stretch(start) {
+    start.denominator
+  } else {
+    0
+  }
+}
+
+// How much of the path is on that stretch, whose start may be cut off by the tail or a joint.
+pub spec fn History.straight_part(self) -> Int {
+  if @head_span() == 0 { return 0 }
+  Int(min(@odometer() - @marks[@marks.size - 2].odometer, @length))
+}
+
+// Whether one stretch covers both the old straight part and the `moved` since, with the numerators
+// that it had, and the path behind it reads as it did. Past the limit, it covers just the `moved`.
+pub spec fn History.is_lengthened(self, before: History<T>, moved: Int) -> Bool {
+  part = if before.head_span() + moved <= (1 << 62) - 1 { before.straight_part() } else { 0 }
+  every back in 1..=min(@length, Int.max_value()) {
+    if back > moved + part {
+      identical(@at(back), before.at(back - moved))
+    } else if part == 0 {
+      is_between(@at(back), before.head(), @head(), moved - back, moved)
+    } else {
+      before.at(1) is some(last)
+        and is_between(
+          @at(back),
+          last.behind,
+          @head(),
+          last.fraction.numerator + 1 + moved - back,
+          last.fraction.denominator + moved,
+        )
+    }
+  }
+}
+
+spec fn History.has_newest_marks_of(self, before: History<T>) -> Bool {
+  @marks.size <= before.marks.size
+    and identical(@marks.items(), before.marks.items()[before.marks.size - @marks.size..])
 }
 
 // Whether every mark but the oldest is ahead of the tail.

@@ -3,14 +3,16 @@
 import sorted
 import ./followers
 import ./history
+import ./reading { is_between }
 import ./trail { Distance, Follower, Handover, Trail }
 
-pub type Move = push(Distance) | jump(Distance) | back_up(Distance)
+pub type Move = push(Distance) | carry_straight_on(Distance) | jump(Distance) | back_up(Distance)
 
 // Makes a move, or leaves it out if it's refused.
 fn make(edit trail: Trail<Int>, move: Move, sample: Int) {
   match move {
     :push(distance) => trail.push(sample, distance)
+    :carry_straight_on(distance) => trail.carry_straight_on(sample, distance)
     :jump(distance) => trail.jump(sample, distance)
     :back_up(distance) => trail.back_up(sample, distance) catch _ {}
   }
@@ -184,17 +186,20 @@ spec fn never_blends(trail: Trail<Int>) -> Bool {
 }
 
 // The leader goes up and down a line at any speeds, and each sample is its position. Every reading
-// then blends to exactly the leader's position, less the distance that was asked for.
-pub fn readings_are_exact(take trail: Trail<Int>, speeds: [Int]) -> Trail<Int> {
+// then blends to exactly the leader's position, less the distance that was asked for. Each speed
+// comes with a choice of how to go forward.
+pub fn readings_are_exact(take trail: Trail<Int>, speeds: [(Int, Bool)]) -> Trail<Int> {
   proved require trail.length() == 0 and trail.head() == 0
 
   claim is_exact(result)
 
   var position = 0
-  for speed in speeds {
+  for (speed, is_straight) in speeds {
     invariant is_exact(trail) and trail.head() == position
 
-    if speed >= 0 {
+    if speed >= 0 and is_straight {
+      trail.carry_straight_on(position + speed, speed)
+    } else if speed >= 0 {
       trail.push(position + speed, speed)
     } else {
       trail.back_up(position + speed, -speed) catch _ { continue }
@@ -210,8 +215,62 @@ spec fn is_exact(trail: Trail<Int>) -> Bool {
   every back in 0..=trail.length() {
     trail.at(back) is some(place)
       and place.behind + place.fraction.numerator == trail.head() - back
-      and (place.fraction.numerator == 0
+      and ((place.fraction.numerator == 0 and place.ahead == place.behind)
         or place.ahead - place.behind == place.fraction.denominator)
+  }
+}
+
+// Returns a copy of the trail that went forward instead.
+pub fn carrying_on_keeps_as_much_as_a_push(
+  edit trail: Trail<Int>,
+  sample: Int,
+  distance: Distance,
+) -> Trail<Int> {
+  claim identical(trail.at(0), result.at(0))
+  claim trail.length() == result.length() and trail.room_to_back_up() == result.room_to_back_up()
+
+  var pushed = trail
+  pushed.push(sample, distance)
+  trail.carry_straight_on(sample, distance)
+  pushed
+}
+
+// Going forward and then straight on reads as one push of the whole distance, which is returned.
+pub fn a_straight_reads_as_one_push(
+  edit trail: Trail<Int>,
+  samples: (Int, Int),
+  first: Distance,
+  second: Distance,
+) -> Trail<Int> {
+  require first > 0, second > 0, first + second <= (1 << 62) - 1
+
+  claim every back: Int { identical(trail.at(back), result.at(back)) }
+
+  var pushed = trail
+  pushed.push(samples.1, first + second)
+  trail.push(samples.0, first)
+  trail.carry_straight_on(samples.1, second)
+  prove trail.length() == pushed.length()
+  prove every back in 1..=min(first + second, trail.length()) {
+    is_between(trail.at(back), (old trail).head(), samples.1, first + second - back, first + second)
+  }
+
+  prove trail.went_forward(old trail, first + second)
+  pushed
+}
+
+pub fn a_straight_gains_at_most_one_sample(edit trail: Trail<Int>, moves: [(Distance, Int)]) {
+  claim if (old trail).head_span() + moves.sum(move => move.0) <= (1 << 62) - 1 {
+    trail.sample_count() <= (old trail).sample_count() + 1
+  }
+
+  for done, (distance, sample) in moves {
+    invariant trail.head_span() <= (old trail).head_span() + moves[..done].sum(move => move.0)
+    invariant if (old trail).head_span() + moves[..done].sum(move => move.0) <= (1 << 62) - 1 {
+      trail.sample_count() <= (old trail).sample_count() + min(trail.head_span(), 1)
+    }
+
+    trail.carry_straight_on(sample, distance)
   }
 }
 

@@ -85,6 +85,8 @@ pub fn Trail.push(edit self, take sample: T, distance: Distance) {
     is_between(@at(back), (old self).head(), old sample, distance - back, distance)
   }
 
+  claim distance == 0 or @history.straight_part() == min(distance, @length())
+
   if distance == 0 { return }
   reach = @reach()
   @history.advance(sample, distance)
@@ -96,6 +98,12 @@ pub fn Trail.push(edit self, take sample: T, distance: Distance) {
 // if no stretch ends at the head, as after a jump or backing up, or if the denominator would pass
 // the largest Distance.
 pub fn Trail.carry_straight_on(edit self, take sample: T, distance: Distance) {
+  claim if distance == 0 {
+    identical(self, old self)
+  } else {
+    @went_straight_on(old self, distance) and identical(@head(), old sample)
+  }
+
   if distance == 0 { return }
   reach = @reach()
   @history.lengthen(sample, distance)
@@ -281,6 +289,12 @@ fn Trail.reach(self) -> Int { @followers.farthest() + @allowance }
 // The sample that the leader is at.
 pub spec fn Trail.head(self) -> T { @history.head() }
 
+// The denominator of the stretch that ends at the head, or 0 if none does.
+pub spec fn Trail.head_span(self) -> Int { @history.head_span() }
+
+// How many samples are in memory.
+pub spec fn Trail.sample_count(self) -> Int { @history.sample_count() }
+
 // Whether this follower has been given out, even if it has since been removed.
 pub spec fn Trail.has_named(self, follower: Follower) -> Bool { @followers.has_named(follower) }
 
@@ -289,6 +303,14 @@ pub spec fn Trail.has_named(self, follower: Follower) -> Bool { @followers.has_n
 pub spec fn Trail.went_forward(self, before: Trail<T>, distance: Int) -> Bool {
   @length() == min(before.length() + distance, before.followers.farthest() + before.allowance)
     and @is_shifted(before, distance)
+}
+
+// The same, except that the stretch which ended at the head now runs on to the new one, if it can.
+pub spec fn Trail.went_straight_on(self, before: Trail<T>, distance: Int) -> Bool {
+  @length() == min(before.length() + distance, before.followers.farthest() + before.allowance)
+    and @history.is_lengthened(before.history, distance)
+    and identical(@followers, before.followers)
+    and @allowance == before.allowance
 }
 
 // Whether the old path is `distance` nearer to the head, and none was lost from its tail.
