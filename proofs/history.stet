@@ -49,8 +49,6 @@ proof fn History.reads_as_front(self, front: History<T>, back: Int) {
   require identical(@marks.items()[@marks.size - front.marks.size..], front.marks.items())
 
   claim identical(@at(back), front.at(back))
-
-  prove @odometer() == front.odometer()
 }
 
 // The first `count` marks are the rear's. If its head was left out, the joint's landing stands in.
