@@ -29,6 +29,7 @@ demo/main.stet draws a train that turns a corner, goes through a portal and back
 |-|-|
 | `Trail<T>.new(start, allowance = 0, name = 0)` | Starts a trail. The allowance is how far the leader may need to back up, and the name is any Int. You can read them as `allowance` and `name`, but can't change them. |
 | `push(sample, distance)` | Goes forward. A distance of 0 is a stop, and its sample is dropped. |
+| `carry_straight_on(sample, distance)` | Goes forward, and the sample takes the place of the head's, so a straight needs only two. See Carrying straight on. |
 | `jump(sample, distance = 0)` | Goes to a sample that's never blended with earlier ones. Followers wait at the takeoff for `distance`, so a snake that wraps round a grid jumps by 1. |
 | `back_up(sample, distance)` | Goes back, and retracts the trail. It fails with `NoRoom` if that's more than `room_to_back_up()`, which is how much trail there is behind the farthest follower. |
 | `add_follower(distance)` | Returns a `Follower`. The trail knows it until it's removed, and a trail with a different name never does. |
@@ -45,6 +46,32 @@ A `Reading` borrows the samples `behind` and `ahead`, and has a `fraction` with 
 - Choose a small unit, and carry what rounding leaves over to the next push, or a slow leader will seem to stand still. Each distance is from 0 to 2^62 - 1, and one outside that panics, except that `at`, `uncouple` and `couple` take any Int and `back_up` has no upper limit. The leader's total can be far more.
 - A sample needn't be one that can be copied or compared, except that `uncouple` and `couple` copy. It has to own its data (a Text, and not a Str), and can't be a `must finish` type, since the trail drops it.
 - A reading is a binary search of the kept samples. Moving the leader takes constant time (amortized), however many followers there are.
+
+## Carrying straight on
+Each `push` adds a sample, so a long, slow train holds a great many. Choose `carry_straight_on` when this move and the last are along one straight, so that the head's sample adds nothing. Use `push` on a curve, and for the first move along each straight, or followers will cut the corner.
+
+```stet
+import local/trail { Trail }
+
+fn main() {
+  var train = Trail<Int>.new(0)
+  car = train.add_follower(150_000)
+
+  // This leaves two samples, where pushing each one would leave 150,001.
+  train.push(1, 1)
+  for x in 2..=200_000 { train.carry_straight_on(x, 1) }
+
+  if train.locate(car) is some(place) {
+    x = place.fraction.between(place.behind, place.ahead)
+    Console.print("{x}, between {place.behind} and {place.ahead}")  // 50000, between 0 and 200000
+  }
+}
+```
+
+- The path then runs from the sample before the head to the new one, as a single stretch. Its denominator grows by the distance, and the places already on it keep their numerators. The path behind it, stops and trimming are as they would be with `push`.
+- Whether the track is straight is for you to judge. That goes for all that you blend, such as height or a ribbon's width, which has to change evenly with distance. A sample that's replaced is gone, even if you back up.
+- It's just a `push` if the trail's length is 0, or the denominator would pass 2^62 - 1.
+- It's also just a `push` if the head is never blended with the path behind it: after a jump or backing up, on a newly uncoupled trail, or after coupling at 0. The next call lengthens that new stretch.
 
 ## Several trails
 If you have more than one trail, give each a different name. A trail then treats another's follower just as it does a removed one:
@@ -113,7 +140,9 @@ A refusal changes no trail. It's a `CantShunt`, and is the first of these that a
 
 ## What's proved
 For any journey:
-- Going forward or back shifts the kept path by exactly that distance, and changes no reading behind the new part. A new stretch reads as its two samples and the exact fraction, so followers don't drift at any speed.
+- `push`, `jump` and `back_up` shift the kept path by exactly that distance, and change no reading behind the new part. A new stretch reads as its two samples and the exact fraction, so followers don't drift at any speed.
+- Carrying straight on lengthens the stretch that ends at the head, with the numerators and denominator given above, and only shifts the path behind it. If no stretch ends there, or at the denominator's limit, it reads as a `push`. Within that limit, pushing and then carrying straight on reads as one push of the whole distance.
+- Carrying straight on leaves the same head, length and room to back up as `push` would. However many times in a row it's done, the trail gains at most one sample, so long as those distances and the denominator of the head's stretch add up to at most 2^62 - 1.
 - Standing still changes nothing.
 - No reading blends samples from opposite sides of a jump, even after backing up over it.
 - Trimming leaves exactly the farthest follower's distance plus the allowance, or everything if there's less. Once the trail is that long, the leader can back up by the whole allowance, in any pieces.
@@ -145,6 +174,7 @@ That a distance is in range. tests/ranges.tests tries each call on both sides of
 ## What's only tested
 - That other types of sample work, and that one which can't be copied is dropped once, as soon as no reading shows it (tests/samples.tests).
 - That a trail gives memory back as it loses samples or followers, even after shunting, and that one which is short or fairly steady stops allocating (tests/memory.tests).
+- That carrying straight on starts a new stretch after backing up or uncoupling, and stops at a joint, even where there's no jump to blend (tests/straight.tests).
 - That the examples above print what they show, in a new project that grants the package nothing (test/readme.sh).
 - That a copy has its original's name and followers (tests/names.tests).
 - That a user's code can't forge a `Follower`, make one pass for another trail's, or change a trail except through its methods (test/misuse.sh).
