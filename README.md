@@ -48,7 +48,7 @@ A `Reading` borrows the samples `behind` and `ahead`, and has a `fraction` with 
 - A reading is a binary search of the kept samples. Moving the leader takes constant time (amortized), however many followers there are.
 
 ## Carrying straight on
-Each `push` adds a sample, so a long, slow train holds a great many. Choose `carry_straight_on` when this move and the last are along one straight, so that the head's sample adds nothing. Use `push` on a curve, and for the first move along each straight, or followers will cut the corner.
+Each `push` adds a sample, so a long, slow train holds a great many. Choose `carry_straight_on` when this move and the last are along one straight, so that the head's sample adds nothing. Use `push` on a curve, and for the first move along each straight, or followers will cut the corner. A push of 0 is only a stop, so keep using `push` until the leader has gone some way along the straight.
 
 ```stet
 import local/trail { Trail }
@@ -69,6 +69,7 @@ fn main() {
 ```
 
 - The path then runs from the sample before the head to the new one, as a single stretch. Its denominator grows by the distance, and the places already on it keep their numerators. The path behind it, stops and trimming are as they would be with `push`.
+- If you've coupled partway along that stretch, it changes only as far back as the joint.
 - Whether the track is straight is for you to judge. That goes for all that you blend, such as height or a ribbon's width, which has to change evenly with distance. A sample that's replaced is gone, even if you back up.
 - It's just a `push` if the trail's length is 0, or the denominator would pass 2^62 - 1.
 - It's also just a `push` if the head is never blended with the path behind it: after a jump or backing up, on a newly uncoupled trail, or after coupling at 0. The next call lengthens that new stretch.
@@ -141,10 +142,11 @@ A refusal changes no trail. It's a `CantShunt`, and is the first of these that a
 ## What's proved
 For any journey:
 - `push`, `jump` and `back_up` shift the kept path by exactly that distance, and change no reading behind the new part. A new stretch reads as its two samples and the exact fraction, so followers don't drift at any speed.
-- Carrying straight on lengthens the stretch that ends at the head, with the numerators and denominator given above, and only shifts the path behind it. If no stretch ends there, or at the denominator's limit, it reads as a `push`. Within that limit, pushing and then carrying straight on reads as one push of the whole distance.
+- Carrying straight on adds its distance to the denominator of the stretch that ends at the head. The places on that stretch keep their numerators, and the path behind it only shifts. If no stretch ends at the head, or the denominator would pass 2^62 - 1, it reads as a `push`. Which stretch it lengthens after backing up or shunting, if any, is only tested.
+- Pushing and then carrying straight on reads as one push of the whole distance, if each goes more than 0 and they add up to at most 2^62 - 1.
 - Carrying straight on leaves the same head, length and room to back up as `push` would. However many times in a row it's done, the trail gains at most one sample, so long as those distances and the denominator of the head's stretch add up to at most 2^62 - 1.
-- Standing still changes nothing.
-- No reading blends samples from opposite sides of a jump, even after backing up over it.
+- Standing still changes nothing. That means pushing, carrying straight on or backing up by 0. A jump of 0 still replaces the head, and trims.
+- No reading blends samples from opposite sides of a jump that you report, even when the leader backs up over it.
 - Trimming leaves exactly the farthest follower's distance plus the allowance, or everything if there's less. Once the trail is that long, the leader can back up by the whole allowance, in any pieces.
 - Every sample that the trail holds shows in some reading. It holds at most `2 * length() + 1`, however long the leader runs, idles or jumps.
 - Backing up by more than 0 is refused exactly when it would leave the head or a follower beyond what's kept. A refusal changes nothing, and reports the distance asked for and the room there was. No move of the leader takes a follower off the trail.
@@ -163,7 +165,7 @@ For uncoupling and coupling any trails:
 
 ## Where the proofs stop
 - They're for samples of Int. The calls that the demo makes are also proved, one at a time, for its Point. Other types run the same code, which never looks inside a sample.
-- They don't tell apart two trails with one name. Choosing different names is up to you.
+- They don't tell apart two trails with one name. So if you reuse a name, or roll back to a copy, an old `Follower` may pass for a new one.
 - They know only of the jumps that you report. Backing up over a jump forgets it, so call `jump` again when the leader crosses again, or a `push` will blend the two sides.
 - They count samples, and not bytes. Running out of memory isn't covered.
 - They end at the reading and its fraction. Your own blending, and whether your distances fit your samples, are up to you.
@@ -174,7 +176,7 @@ That a distance is in range. tests/ranges.tests tries each call on both sides of
 ## What's only tested
 - That other types of sample work, and that one which can't be copied is dropped once, as soon as no reading shows it (tests/samples.tests).
 - That a trail gives memory back as it loses samples or followers, even after shunting, and that one which is short or fairly steady stops allocating (tests/memory.tests).
-- That carrying straight on starts a new stretch after backing up or uncoupling, and stops at a joint, even where there's no jump to blend (tests/straight.tests).
+- That carrying straight on starts a new stretch after backing up or on a newly uncoupled trail, and that after coupling it lengthens the head's stretch back to the joint and no farther (tests/straight.tests).
 - That the examples above print what they show, in a new project that grants the package nothing (test/readme.sh).
 - That a copy has its original's name and followers (tests/names.tests).
 - That a user's code can't forge a `Follower`, make one pass for another trail's, or change a trail except through its methods (test/misuse.sh).
