@@ -3,13 +3,7 @@
 # refuses a user's program that goes around them.
 set -eu
 
-package=$PWD
-project=$(mktemp -d)
-trap 'rm -rf "$project"' EXIT
-cd "$project"
-
-grep '^stet ' "$package/package.stet" > package.stet
-stet add "$package" local/trail
+. test/user/project.sh
 
 # Checks a program that has the given line in it.
 check() {
