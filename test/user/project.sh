@@ -10,22 +10,25 @@ grep '^stet ' "$package/package.stet" > package.stet
 stet add "$package" local/trail
 mkdir src
 
-# Runs a program, and prints its output, its log and any exit code but 0.
-run() {
-  "$1" 2>&1 || echo "exit code $?"
+# Runs the command after the first two arguments, which are a file for its output and its log, and
+# what to say if it fails.
+attempt() {
+  output=$1 complaint=$2
+  shift 2
+  if ! "$@" > "$output" 2>&1; then
+    cat "$output" >&2
+    echo "$complaint" >&2
+    exit 1
+  fi
 }
 
 # Releases src/main.stet, and checks that it answers as its ordinary build does. The answers are
 # left in printed.txt, and the argument says what the program is.
 release() {
-  if ! { stet build src/main.stet --dev -o built && stet release; } > verdict.txt 2>&1; then
-    cat verdict.txt >&2
-    echo "a user can't release $1" >&2
-    exit 1
-  fi
-
-  run ./built > built.txt
-  run out/main > printed.txt
+  attempt verdict.txt "a user can't build $1" stet build src/main.stet --dev -o built
+  attempt verdict.txt "a user can't release $1" stet release
+  attempt built.txt "$1 failed as built" ./built
+  attempt printed.txt "$1 failed as released" out/main
   diff -u --label "$1, built" --label "$1, released" built.txt printed.txt
 }
 
