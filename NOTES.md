@@ -20,6 +20,7 @@
 14. All of these rules hold after any amount of uncoupling and coupling.
 15. Carrying straight on leaves the same head, length and room to back up as going forward would.
 16. However many times in a row the leader carries straight on, the trail gains at most one sample, short of the denominator's limit.
+17. A program can be released with no extra step or setting, whichever calls it makes and with any type of sample that they allow. It then answers as its ordinary build does.
 
 ## Other rules that a user would notice
 - The trail is cut at an exact distance, and not at a sample, so how far the leader can back up doesn't depend on how its samples were spaced.

@@ -177,10 +177,11 @@ That a distance is in range. tests/ranges.tests tries each call on both sides of
 - That other types of sample work, and that one which can't be copied is dropped once, as soon as no reading shows it (tests/samples.tests).
 - That a trail gives memory back as it loses samples or followers, even after shunting, and that one which is short or fairly steady stops allocating (tests/memory.tests).
 - That carrying straight on starts a new stretch after backing up or on a newly uncoupled trail, and that after coupling it lengthens the head's stretch back to the joint and no farther (tests/straight.tests).
-- That the examples above print what they show, in a new project that grants the package nothing (test/readme.sh).
+- That the examples above print what they show, both built and released, in a new project that grants the package nothing (test/readme.sh).
+- That a program which makes any one call, or all of them, can be released, and then answers as its ordinary build does (test/every_call.sh and test/programs.sh). slow/sample_types.sh tries twelve more types of sample.
 - That a copy has its original's name and followers (tests/names.tests).
 - That a user's code can't forge a `Follower`, make one pass for another trail's, or change a trail except through its methods (test/misuse.sh).
 - Speed, and only roughly: a train of a million cars has to finish its journey in a minute, and drop and pick up its last car a million times on the way (test/long_train.stet).
 - The default arguments, the failures' wording, and that `to_float` never goes back along a stretch.
 
-tests/model.tests also compares generated journeys, and a yard of shunted trains, with a plain list of every place. To run everything, use `stet prove --thorough` and `stet test --thorough --scripts`.
+tests/model.tests also compares generated journeys, and a yard of shunted trains, with a plain list of every place. To run everything, use `stet prove --thorough`, `stet test --thorough --scripts` and `slow/sample_types.sh`.

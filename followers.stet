@@ -91,11 +91,8 @@ pub fn Followers.hand_over(
   limit: Int,
   shift: Int,
 ) -> List<Handover> {
-  proved require every follower: Follower {
-    if @distance_of(follower) is some(distance) and distance > limit {
-      0 <= distance + shift <= max_distance
-    }
-  }
+  // Each new distance has to be in range.
+  require limit + shift >= -1, @is_empty() or @farthest() + shift <= max_distance
 
   claim @gave_up(result, old self, limit)
   claim other.took_in(result, old other, old self, shift)

@@ -205,7 +205,7 @@ pub fn History.replace_behind<T: Owned + Copy>(edit self, joint: Int, rear: Hist
 
 // Makes the oldest mark a landing that's exactly at the tail, without changing any reading.
 fn History.land_at_tail(edit self) {
-  proved require @ends_at_tail()
+  require @ends_at_tail()
 
   claim @length == old @length and identical(@head(), (old self).head())
   claim @is_shifted(old self, 0)
@@ -252,6 +252,11 @@ pub fn History.at(self, distance: Int) -> Reading<T>? {
     ahead: behind.sample,
     fraction: Fraction { numerator: 0, denominator: 1 },
   }
+}
+
+// Whether every mark but the oldest is ahead of the tail.
+pub fn History.ends_at_tail(self) -> Bool {
+  @marks.size == 1 or @marks[1].odometer > @odometer() - @length
 }
 
 fn History.odometer(self) -> i128 { @marks[@marks.size - 1].odometer }
@@ -340,11 +345,6 @@ pub spec fn History.is_lengthened(self, before: History<T>, moved: Int) -> Bool 
 spec fn History.has_newest_marks_of(self, before: History<T>) -> Bool {
   @marks.size <= before.marks.size
     and identical(@marks.items(), before.marks.items()[before.marks.size - @marks.size..])
-}
-
-// Whether every mark but the oldest is ahead of the tail.
-pub spec fn History.ends_at_tail(self) -> Bool {
-  @marks.size == 1 or @marks[1].odometer > @odometer() - @length
 }
 
 pub spec fn History.sample_count(self) -> Int { @marks.size }

@@ -6,6 +6,8 @@
 
 pub module
 
+// A user's release proves this again, and fails if the program can reach a `proved require`. So
+// use a plain `require` in this module and the ones that it imports.
 must only panic explicitly
 
 import ./followers { Followers }
