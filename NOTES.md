@@ -24,7 +24,7 @@
 
 ## Other rules that a user would notice
 - The trail is cut at an exact distance, and not at a sample, so how far the leader can back up doesn't depend on how its samples were spaced.
-- Trimming happens only when the leader goes forward, carries straight on or jumps. Removing a follower, or moving it nearer, leaves its history there until then.
+- Removing a follower, or moving it nearer, doesn't trim. Its history stays until the leader next goes forward, carries straight on or jumps.
 - A follower may be added or moved beyond what's kept. It has no reading until the trail has grown to reach it.
 - "Beyond what's kept" is measured from the farthest follower, even one that the trail hasn't reached. The leader can't back up until the trail has passed it, even if nothing has been trimmed.
 - The sample given to `back_up` is the new head, and is never blended with the older path. If it's off that path, followers step across to it at the turning point.
@@ -35,5 +35,4 @@
 - A joint is crossed as a jump of no distance is, and exactly at the joint the reading is the front's. That may be partway between two of the front's samples.
 - A follower that's handed over joins its new trail then, after those that are already there, and in the order of the list. Moving a follower doesn't change when it joined.
 - A rear with no followers can be coupled at a joint beyond 2^62 - 1, since that limit is only on followers.
-- Track that coupling lays is trimmed like any other, the next time that the leader goes forward, carries straight on or jumps.
 - If a joint is partway along the head's stretch, carrying straight on changes that stretch only as far back as the joint. That's so even if the path behind it was uncoupled from the same stretch.

@@ -27,7 +27,7 @@ demo/main.stet draws a train that turns a corner, goes through a portal and back
 
 | Call | What it does |
 |-|-|
-| `Trail<T>.new(start, allowance = 0, name = 0)` | Starts a trail. The allowance is how far the leader may need to back up, and the name is any Int. You can read them as `allowance` and `name`, but can't change them. |
+| `Trail<T>.new(start, allowance = 0, name = 0)` | Starts a trail. The allowance is how much track is kept behind the farthest follower, for backing up, letting a follower out or coming back for a dropped car. See Choosing an allowance. The name is any Int. You can read them as `allowance` and `name`, but can't change them. |
 | `push(sample, distance)` | Goes forward. A distance of 0 is a stop, and its sample is dropped. |
 | `carry_straight_on(sample, distance)` | Goes forward, and the sample takes the place of the head's, so a straight needs only two. See Carrying straight on. |
 | `jump(sample, distance = 0)` | Goes to a sample that's never blended with earlier ones. Followers wait at the takeoff for `distance`, so a snake that wraps round a grid jumps by 1. |
@@ -46,6 +46,15 @@ A `Reading` borrows the samples `behind` and `ahead`, and has a `fraction` with 
 - Choose a small unit, and carry what rounding leaves over to the next push, or a slow leader will seem to stand still. Each distance is from 0 to 2^62 - 1, and one outside that panics, except that `at`, `uncouple` and `couple` take any Int and `back_up` has no upper limit. The leader's total can be far more.
 - A sample needn't be one that can be copied or compared, except that `uncouple` and `couple` copy. It has to own its data (a Text, and not a Str), and can't be a `must finish` type, since the trail drops it.
 - A reading is a binary search of the kept samples. Moving the leader takes constant time (amortized), however many followers there are.
+
+## Choosing an allowance
+Each time that the leader goes forward, carries straight on or jumps, the trail is trimmed to the farthest follower's distance plus the allowance. Even a step of 1 trims it, and that track doesn't come back. So the allowance has to cover all that you'll need behind that follower:
+
+- **Backing up.** It has to cover how far the leader may back up, or that's refused.
+- **Letting a follower out again,** as on a stretchy rope. It has to cover that as well, or the follower has no reading until the trail has grown. To pull the last car in from 150 to 60 and later let it out again takes 90, on top of any backing up.
+- **Coming back for a dropped car.** It has to cover the way from the last car that stayed (or the head, if none did) to the joint, plus the way back. Otherwise coupling there is refused as `:off_the_trail`. With the last car at 30 and the joint at 100, pulling away by 1 and coming back takes 70 + 1.
+
+A siding that you couple on lasts only until the leader next goes forward, carries straight on or jumps. It's then trimmed like any other track, to this trail's allowance and not the siding's, and has to be laid again.
 
 ## Carrying straight on
 Each `push` adds a sample, so a long, slow train holds a great many. Choose `carry_straight_on` when this move and the last are along one straight, so that the head's sample adds nothing. Use `push` on a curve, and for the first move along each straight, or followers will cut the corner. A push of 0 is only a stop, so keep using `push` until the leader has gone some way along the straight.
@@ -125,7 +134,7 @@ fn main() {
 ```
 
 - `uncouple` gives the new trail the same allowance and all of the path behind the cut. Its head is your sample, which is never blended with that path. A follower that's exactly at the cut stays.
-- `couple` replaces the path behind the joint with the rear's, and followers cross the joint as they do a jump of no distance. One that was at the rear's head reads the front's path at the joint. A rear with no followers just lays track, such as a siding to back into.
+- `couple` replaces the path behind the joint with the rear's, and followers cross the joint as they do a jump of no distance. One that was at the rear's head reads the front's path at the joint. A rear with no followers just lays track, such as a siding to back into. That lasts only until the trail is next trimmed (see Choosing an allowance).
 - Each call lists a `Handover { was, now }` for each follower that changed trails, nearest first, with ties in the order that they joined the trail they're leaving. That trail treats them as removed and keeps its path, so one siding can serve many trains. Neither call trims.
 - Give each uncoupled trail a name that you haven't used, or the followers of an earlier trail with that name may pass for its own.
 - The time goes by the followers and samples behind the cut or joint (amortized), and not by the train ahead of it. That includes the track under cars that you dropped earlier, until the leader goes forward and trims it. So to split a long standing train into single cars, cut it in halves.
@@ -179,6 +188,7 @@ That a distance is in range. tests/ranges.tests tries each call on both sides of
 - That carrying straight on starts a new stretch after backing up or on a newly uncoupled trail, and that after coupling it lengthens the head's stretch back to the joint and no farther (tests/straight.tests).
 - That the examples above print what they show, both built and released, in a new project that grants the package nothing (test/readme.sh).
 - That a program which makes any one call, or all of them, can be released, and then answers as its ordinary build does (test/every_call.sh and test/programs.sh). slow/sample_types.sh tries twelve more types of sample.
+- That the figures under Choosing an allowance are enough (tests/programs/), and that each move which trims takes a siding with it (tests/shunting.tests).
 - That a copy has its original's name and followers (tests/names.tests).
 - That a user's code can't forge a `Follower`, make one pass for another trail's, or change a trail except through its methods (test/misuse.sh).
 - Speed, and only roughly: a train of a million cars has to finish its journey in a minute, and drop and pick up its last car a million times on the way (test/long_train.stet).

@@ -63,9 +63,10 @@ CantShunt is Shown {
   }
 }
 
-// Starts a trail at the leader's first sample. The allowance is how far the leader may need to back
-// up, which is how much history is kept behind the farthest follower. A trail knows only the
-// followers that were made under its name, so give each of several trails a different one.
+// Starts a trail at the leader's first sample. The allowance is how much history is kept behind the
+// farthest follower. It has to cover backing up, letting a follower out, and coming back for a
+// dropped car, as README.md explains. A trail knows only the followers that were made under its
+// name, so give each of several trails a different one.
 pub fn Trail.new(take start: T, allowance: Distance = 0, name: Int = 0) -> Trail<T> {
   claim result.length() == 0 and result.allowance == allowance and result.name == name
   claim identical(result.head(), old start)

@@ -163,6 +163,24 @@ test "one train after another backs into a siding that it never drove along" {
   }
 }
 
+test "a siding is trimmed when the leader next goes forward, carries straight on or jumps" {
+  var (train, _) = new_train()
+  var siding = new_siding()
+  _ = train.couple(edit siding, 300)
+  train.push(1000, 0)
+  train.back_up(999, 1)
+  expect train.room_to_back_up() == 999
+  match each(0..3) {
+    0 => train.push(1000, 1)
+    1 => train.carry_straight_on(1000, 1)
+    else => train.jump(1000)
+  }
+
+  expect train.room_to_back_up() == 50
+  _ = train.couple(edit siding, 300)
+  expect train.room_to_back_up() == 1000
+}
+
 test "coupling is refused for the name, then the distance, then a car in the way" {
   var (train, _) = new_train(), namesake = Trail<Int>.new(0, name: 1)
   var (parked, p, q) = parked_cars()
