@@ -100,9 +100,9 @@ fn main() {
 }
 ```
 
-A copy of a trail has the same name, and knows the followers that the original had when it was copied, so a game can save and roll back.
+A copy of a trail has the same name, and knows the followers that the original had when it was copied, so a game can keep a copy and roll back to it. A trail can only be copied in memory. There's no way to write one out, so a saved game on disk can't hold one.
 
-Two trails with one name, such as two unnamed ones or a trail and its copy, can't be told apart. A follower that was added to one may read, move or remove a different follower of the other. So when you roll back, drop the followers that were added since the save.
+Two trails with one name, such as two unnamed ones or a trail and its copy, can't be told apart. A follower that was added to one may read, move or remove a different follower of the other. So when you roll back, drop the followers that were added since the copy was made.
 
 ## Shunting
 This train drops a car, pulls away, and comes back for it:
