@@ -1,7 +1,7 @@
 # Notes
 
 ## Open questions about the spec
-- What should carrying straight on do when no stretch ends at the head? That's so after a jump or backing up, on a newly uncoupled trail, and after coupling at 0. The ticket only excepts a length of 0 and the denominator's limit, but replacing such a head would blend across a jump or a joint (rule 3), or move the followers on a stretch that was cut short (rule 1). So it simply goes forward there, and the next call lengthens that new stretch.
+None.
 
 ## Rules that must always hold
 1. A follower goes exactly where its leader went, whatever the leader's speed, forward and backward. Where the leader carries straight on, the trail takes the user's word that the track is straight.

@@ -81,7 +81,7 @@ fn main() {
 - If you've coupled partway along that stretch, it changes only as far back as the joint.
 - Whether the track is straight is for you to judge. That goes for all that you blend, such as height or a ribbon's width, which has to change evenly with distance. A sample that's replaced is gone, even if you back up.
 - It's just a `push` if the trail's length is 0, or the denominator would pass 2^62 - 1.
-- It's also just a `push` if the head is never blended with the path behind it: after a jump or backing up, on a newly uncoupled trail, or after coupling at 0. The next call lengthens that new stretch.
+- It's also just a `push` if the head is never blended with the path behind it: after a jump or backing up, on a newly uncoupled trail, or after coupling at 0. The next call lengthens that new stretch. So a train that rocks back and forth on a straight may save no samples.
 
 ## Several trails
 If you have more than one trail, give each a different name. A trail then treats another's follower just as it does a removed one:
