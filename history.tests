@@ -1,4 +1,4 @@
-import ./helpers { shown }
+import ./helpers { ids_shown, shown }
 
 // Returns a path with a at 0, b at 10 and the head, c, at 14.
 fn abc() -> History<Text> {
@@ -190,13 +190,7 @@ test "every sample that's kept shows in some reading" (moves: List<Move>) {
       :trim(reach) => history.trim(reach)
     }
 
-    var readable = Set<Int>()
-    for distance in 0..=Int(history.length) {
-      found = try history.at(distance)
-      readable.add(found.behind)
-      readable.add(found.ahead)
-    }
-
+    readable = ids_shown(Int(history.length), back => history.at(back), id => id)
     expect history.marks.size == readable.size
   }
 }

@@ -1,3 +1,5 @@
+import ./helpers { largest }
+
 const quarter = Fraction { numerator: 1, denominator: 4 }
 
 expect quarter.to_float() == 0.25
@@ -14,9 +16,8 @@ test "a fraction's float has an F64's precision" {
 }
 
 test "on the longest stretch, a float can round up to 1, but not down to 0" {
-  longest = (1 << 62) - 1
-  expect float_of(1, longest) == 2.168404344971009e-19
-  expect float_of(longest - 1, longest) == 1.0
+  expect float_of(1, largest) == 2.168404344971009e-19
+  expect float_of(largest - 1, largest) == 1.0
 }
 
 test "a float never goes back along a stretch" (a: Distance, b: Distance) {
@@ -34,7 +35,7 @@ test "blending whole numbers rounds down, in either direction" {
 }
 
 test "blending the most distant Ints doesn't overflow" {
-  almost_all = Fraction { numerator: (1 << 62) - 2, denominator: (1 << 62) - 1 }
+  almost_all = Fraction { numerator: largest - 1, denominator: largest }
   expect almost_all.between(Int.min_value(), Int.max_value()) == Int.max_value() - 5
   expect almost_all.between(Int.max_value(), Int.min_value()) == Int.min_value() + 4
 }

@@ -1,4 +1,4 @@
-import ./helpers { shown }
+import ./helpers { largest, shown }
 
 // Returns a trail with an allowance of 5 and a cart 20 behind. Each sample is its own place on a
 // straight line, and the leader has gone to `end` in steps of 10.
@@ -111,7 +111,6 @@ test "a removed follower's name stays unknown, however many come and go" {
 }
 
 test "the largest distances work, and the leader's total can pass an Int's range" {
-  largest = (1 << 62) - 1
   var trail = Trail<Int>.new(0, allowance: largest)
   cart = trail.add_follower(largest)
   for n in 1..=10 { trail.push(n, largest) }
@@ -123,7 +122,6 @@ test "the largest distances work, and the leader's total can pass an Int's range
 }
 
 test "the leader can back up by all of its room, even if that's more than one push can go" {
-  largest = (1 << 62) - 1
   var trail = Trail<Int>.new(0, allowance: largest)
   cart = trail.add_follower(5)
   trail.push(1, largest)

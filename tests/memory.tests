@@ -3,6 +3,7 @@ import runtime
 import sim
 import tasks
 import trail { Follower, Trail }
+import ../helpers { samples_shown }
 
 // What a trail may hold however little it needs, and how much more for each sample or follower.
 const spare_bytes = 32 * 1024
@@ -100,14 +101,8 @@ fn journey(steps: [Step]) -> (Trail<Int>, Int) {
 
 fn check_memory_after(steps: [Step]) {
   (path, follower_count) = journey(steps)
-  var samples = Set<Int>()
-  for distance in 0..=path.length() {
-    place = path.at(distance) else panic("the trail reaches its length")
-    samples.extend([place.behind, place.ahead])
-  }
-
   held = bytes_held(() => journey(steps).0)
-  expect held <= spare_bytes + bytes_per_item * (samples.size + follower_count)
+  expect held <= spare_bytes + bytes_per_item * (samples_shown(path).size + follower_count)
 }
 
 test "a trail's memory depends on what it needs now, and not on its past" (steps: Steps) {

@@ -2,10 +2,9 @@
 import sim
 import tasks
 import trail { NoRoom, Trail }
+import ../helpers { largest }
 
 type Call = new | push | carry_straight_on | jump | back_up | add_follower | move_follower
-
-const largest = (1 << 62) - 1
 
 // Makes the call on a trail that has room to back up by any distance that's in range.
 fn make(call: Call, distance: Int) {

@@ -1,6 +1,7 @@
 // The trail asks nothing of a sample's type but that it owns its data and can be dropped. Only
 // uncoupling and coupling need to copy one.
 import trail { Trail }
+import ../helpers { ids_shown }
 
 port Bin {
   add(id: Int)
@@ -39,20 +40,11 @@ test "carrying straight on drops each sample that it replaces" {
   for id in [100, 200] { train.push(Token { id }, 100) }
   for id in 201..=1200 { train.carry_straight_on(Token { id }, 1) }
   expect dropped() == [0] + List.filled_by(1000, n => 200 + n)
-  expect readable(train) == Set.of([100, 1200])
+  expect ids_shown(train.length(), back => train.at(back), token => token.id) == [100, 1200]
 }
 
 type Short = Int where 0 <= it <= 4
 type Step = push(Short) | carry_straight_on(Short) | jump(Short) | back_up(Short) | move(Short)
-
-fn readable(path: Trail<Token>) -> Set<Int> {
-  var ids = Set<Int>()
-  for distance in 0..=path.length() {
-    if path.at(distance) is some(place) { ids.extend([place.behind.id, place.ahead.id]) }
-  }
-
-  ids
-}
 
 test "a sample is dropped once, as soon as no reading shows it" (steps: List<Step>) {
   var path = Trail<Token>.new(Token { id: -1 }, allowance: each(0, 5)), given: List<Int> = [-1]
@@ -67,7 +59,7 @@ test "a sample is dropped once, as soon as no reading shows it" (steps: List<Ste
     }
 
     if step is not :move(_) { given.push(id) }
-    kept = readable(path)
+    kept = ids_shown(path.length(), back => path.at(back), token => token.id)
     expect dropped() == given.filter(sample => not kept.has(sample))
   }
 

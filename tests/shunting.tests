@@ -1,8 +1,6 @@
 // A railway game drops cars, picks them up and backs into sidings.
 import trail { CantShunt, Follower, Handover, NoRoom, Trail, UnknownFollower }
-import ../helpers { shown }
-
-const largest = (1 << 62) - 1
+import ../helpers { largest, shown }
 
 data Cars { a: Follower, b: Follower, b2: Follower, c: Follower }
 
@@ -200,7 +198,7 @@ test "coupling is refused for the name, then the distance, then a car in the way
 test "coupling may take a car to the largest distance, but no farther" {
   var (train, _) = new_train()
   var (parked, _, q) = parked_cars()
-  parked.move_follower(q, (1 << 62) - 301)
+  parked.move_follower(q, largest - 300)
   expect train.couple(edit parked, 301) fails :too_long
   expect_untouched(train)
   handovers = train.couple(edit parked, 300)

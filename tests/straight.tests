@@ -1,8 +1,6 @@
 // A railway game carries straight on where it knows that the track is straight.
 import trail { Follower, NoRoom, Trail }
-import ../helpers { shown }
-
-const largest = (1 << 62) - 1
+import ../helpers { largest, samples_shown, shown }
 
 // Returns a train whose length is 200, and its cars at 30 and 150.
 fn new_train() -> (Trail<Int>, Follower, Follower) {
@@ -12,16 +10,6 @@ fn new_train() -> (Trail<Int>, Follower, Follower) {
   train.push(100, 100)
   train.push(200, 100)
   (train, a, b)
-}
-
-fn samples_shown(path: Trail<Int>) -> List<Int> {
-  var samples = Set<Int>()
-  for distance in 0..=path.length() {
-    place = path.at(distance) else panic("the trail reaches its length")
-    samples.extend([place.behind, place.ahead])
-  }
-
-  samples.keys().sorted()
 }
 
 fn readings_at(path: Trail<Int>, distances: [Int]) -> List<Text> {
