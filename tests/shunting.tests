@@ -5,7 +5,7 @@ import ../helpers { largest, shown }
 data Cars { a: Follower, b: Follower, b2: Follower, c: Follower }
 
 // Returns a train whose length is 350. Its farthest car is the first to be added.
-fn new_train() -> (Trail<Int>, Cars) {
+fn four_car_train() -> (Trail<Int>, Cars) {
   var train = Trail<Int>.new(0, allowance: 50, name: 1)
   c = train.add_follower(300)
   a = train.add_follower(100)
@@ -42,7 +42,7 @@ fn new_distances(path: Trail<Int>, handovers: [Handover]) -> List<Int> {
 }
 
 fn expect_untouched(train: Trail<Int>) {
-  (fresh, cars) = new_train()
+  (fresh, cars) = four_car_train()
   expect readings(train) == readings(fresh) and train.room_to_back_up() == 50
   for car in [cars.a, cars.b, cars.b2, cars.c] {
     expect train.distance_of(car) == fresh.distance_of(car)
@@ -50,7 +50,7 @@ fn expect_untouched(train: Trail<Int>) {
 }
 
 test "uncoupling hands over the cars behind the cut, where they stand" {
-  var (train, cars) = new_train()
+  var (train, cars) = four_car_train()
   (rear, handovers) = train.uncouple(100, 900, name: 3)
   expect leavers(handovers) == [cars.b, cars.b2, cars.c]
   expect new_distances(rear, handovers) == [100, 100, 200]
@@ -67,7 +67,7 @@ test "uncoupling hands over the cars behind the cut, where they stand" {
 }
 
 test "an uncoupled trail goes its own way" {
-  var (train, _) = new_train()
+  var (train, _) = four_car_train()
   var (rear, handovers) = train.uncouple(150, 850, name: 3)
   expect rear.back_up(799, 51) fails NoRoom { distance: 51, room: 50 }
   rear.push(7000, 60)
@@ -91,7 +91,7 @@ test "a cut may be along a jump, and hands over a car that the trail hasn't reac
 }
 
 test "a cut may be at either end of the trail" {
-  var (train, _) = new_train()
+  var (train, _) = four_car_train()
   (cut, car_count) = each((0, 4), (350, 0))
   (rear, handovers) = train.uncouple(cut, -1, name: 3)
   expect shown(rear.at(0)) == "-1" and readings(rear)[1..] == readings(train)[cut + 1..]
@@ -99,14 +99,14 @@ test "a cut may be at either end of the trail" {
 }
 
 test "cars that tie are listed in the order that they joined, however they were moved" {
-  var (train, cars) = new_train()
+  var (train, cars) = four_car_train()
   for car in [cars.b, cars.a, cars.c] { train.move_follower(car, 200) }
   (_, handovers) = train.uncouple(150, 850, name: 3)
   expect leavers(handovers) == [cars.c, cars.a, cars.b, cars.b2]
 }
 
 test "uncoupling is refused for the name, and then for the distance" {
-  var (train, _) = new_train()
+  var (train, _) = four_car_train()
   expect train.uncouple(each(150, 351), 0, name: 1) fails :same_name
   expect train.uncouple(
     each(Int.min_value(), -1, 351, Int.max_value()),
@@ -117,10 +117,10 @@ test "uncoupling is refused for the name, and then for the distance" {
 }
 
 test "uncoupling and coupling again gives back the train, with new followers" {
-  var (train, cars) = new_train()
+  var (train, cars) = four_car_train()
   var (rear, dropped) = train.uncouple(150, -1, name: 3)
   picked_up = train.couple(edit rear, 150)
-  expect readings(train) == readings(new_train().0)
+  expect readings(train) == readings(four_car_train().0)
   expect train.length() == 350 and train.room_to_back_up() == 50
   expect leavers(dropped) == [cars.b, cars.b2, cars.c]
   expect leavers(picked_up) == dropped.map(car => car.now)
@@ -132,7 +132,7 @@ test "uncoupling and coupling again gives back the train, with new followers" {
 }
 
 test "parked cars are picked up where they stand, and pulled across the joint" {
-  var (train, _) = new_train()
+  var (train, _) = four_car_train()
   var (parked, p, q) = parked_cars()
   handovers = train.couple(edit parked, 320)
   expect leavers(handovers) == [p, q] and new_distances(train, handovers) == [320, 380]
@@ -149,7 +149,7 @@ test "parked cars are picked up where they stand, and pulled across the joint" {
 test "one train after another backs into a siding that it never drove along" {
   var siding = new_siding()
   for _ in 0..2 {
-    var (train, cars) = new_train()
+    var (train, cars) = four_car_train()
     expect train.couple(edit siding, 300).is_empty()
     expect shown(train.locate(cars.c)) == "0-800 700/800"
     expect train.length() == 1300 and train.room_to_back_up() == 1000
@@ -162,7 +162,7 @@ test "one train after another backs into a siding that it never drove along" {
 }
 
 test "a siding is trimmed when the leader next goes forward, carries straight on or jumps" {
-  var (train, _) = new_train()
+  var (train, _) = four_car_train()
   var siding = new_siding()
   _ = train.couple(edit siding, 300)
   train.push(1000, 0)
@@ -180,7 +180,7 @@ test "a siding is trimmed when the leader next goes forward, carries straight on
 }
 
 test "coupling is refused for the name, then the distance, then a car in the way" {
-  var (train, _) = new_train(), namesake = Trail<Int>.new(0, name: 1)
+  var (train, _) = four_car_train(), namesake = Trail<Int>.new(0, name: 1)
   var (parked, p, q) = parked_cars()
   farthest = each(60, largest)  // The second would also make the train too long.
   parked.move_follower(q, farthest)
@@ -196,7 +196,7 @@ test "coupling is refused for the name, then the distance, then a car in the way
 }
 
 test "coupling may take a car to the largest distance, but no farther" {
-  var (train, _) = new_train()
+  var (train, _) = four_car_train()
   var (parked, _, q) = parked_cars()
   parked.move_follower(q, largest - 300)
   expect train.couple(edit parked, 301) fails :too_long

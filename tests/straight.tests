@@ -1,23 +1,9 @@
 // A railway game carries straight on where it knows that the track is straight.
-import trail { Follower, NoRoom, Trail }
-import ../helpers { largest, samples_shown, shown }
-
-// Returns a train whose length is 200, and its cars at 30 and 150.
-fn new_train() -> (Trail<Int>, Follower, Follower) {
-  var train = Trail<Int>.new(0, allowance: 50, name: 1)
-  a = train.add_follower(30)
-  b = train.add_follower(150)
-  train.push(100, 100)
-  train.push(200, 100)
-  (train, a, b)
-}
-
-fn readings_at(path: Trail<Int>, distances: [Int]) -> List<Text> {
-  distances.map(distance => shown(path.at(distance)))
-}
+import trail { NoRoom, Trail }
+import ../helpers { largest, readings_at, samples_shown, shown, two_car_train }
 
 test "carrying straight on lengthens the head's stretch" {
-  var (train, a, b) = new_train()
+  var (train, a, b) = two_car_train()
   train.carry_straight_on(220, 20)
   expect train.length() == 200 and train.room_to_back_up() == 50 and shown(train.at(0)) == "220"
   expect shown(train.locate(a)) == "100-220 90/120" and shown(train.locate(b)) == "0-100 70/100"
@@ -25,7 +11,7 @@ test "carrying straight on lengthens the head's stretch" {
 }
 
 test "creeping along a straight needs only two samples" {
-  var (train, a, b) = new_train()
+  var (train, a, b) = two_car_train()
   for sample in 201..=1200 { train.carry_straight_on(sample, 1) }
   expect shown(train.locate(a)) == "100-1200 1070/1100"
   expect shown(train.locate(b)) == "100-1200 950/1100"
@@ -33,7 +19,7 @@ test "creeping along a straight needs only two samples" {
 }
 
 test "carrying straight on by nothing is a stop, and doesn't end the straight" {
-  var (train, a, b) = new_train()
+  var (train, a, b) = two_car_train()
   train.carry_straight_on(999, 0)
   expect shown(train.locate(a)) == "100-200 70/100" and shown(train.locate(b)) == "0-100 50/100"
   expect train.length() == 200 and samples_shown(train) == [0, 100, 200]
@@ -44,7 +30,7 @@ test "carrying straight on by nothing is a stop, and doesn't end the straight" {
 }
 
 test "a push starts a new straight" {
-  var (train, a, b) = new_train()
+  var (train, a, b) = two_car_train()
   train.carry_straight_on(220, 20)
   train.push(5000, 10)
   train.carry_straight_on(5030, 30)
@@ -52,7 +38,7 @@ test "a push starts a new straight" {
 }
 
 test "the leader can back up along a lengthened stretch" {
-  var (train, a, b) = new_train()
+  var (train, a, b) = two_car_train()
   train.carry_straight_on(300, 100)
   train.back_up(250, 50)
   expect shown(train.locate(a)) == "100-300 120/200" and shown(train.locate(b)) == "100-300 0/200"
@@ -76,7 +62,7 @@ test "a trail that was trimmed to nothing goes forward too" {
 }
 
 test "a denominator can reach the limit, and then a new stretch begins" {
-  var (train, _, _) = new_train()
+  var (train, _, _) = two_car_train()
   train.carry_straight_on(1, largest - 100)
   expect shown(train.at(1)) == "100-1 {largest - 1}/{largest}"
   train.carry_straight_on(2, 10)
@@ -84,13 +70,13 @@ test "a denominator can reach the limit, and then a new stretch begins" {
 }
 
 test "a denominator can't pass the limit by even one" {
-  var (train, _, _) = new_train()
+  var (train, _, _) = two_car_train()
   train.carry_straight_on(1, largest - 99)
   expect shown(train.at(1)) == "200-1 {largest - 100}/{largest - 99}"
 }
 
 test "a train carries straight on after dropping a car, which stays where it was" {
-  var (train, a, _) = new_train()
+  var (train, a, _) = two_car_train()
   train.carry_straight_on(300, 100)
   (rear, dropped) = train.uncouple(100, 200, name: 2)
   expect shown(rear.locate(dropped[0].now)) == "100-300 50/200"
@@ -100,7 +86,7 @@ test "a train carries straight on after dropping a car, which stays where it was
 }
 
 test "after a jump, the straight starts at the landing" {
-  var (train, _, _) = new_train()
+  var (train, _, _) = two_car_train()
   (distance, takeoff) = each((0, "100-200 99/100"), (5, "200"))
   train.jump(5000, distance)
   for sample in [5010, 5020] { train.carry_straight_on(sample, 10) }
@@ -108,21 +94,21 @@ test "after a jump, the straight starts at the landing" {
 }
 
 test "after backing up, the straight starts at the turning point" {
-  var (train, _, _) = new_train()
+  var (train, _, _) = two_car_train()
   train.back_up(160, 40)
   for sample in [170, 180] { train.carry_straight_on(sample, 10) }
   expect readings_at(train, [1, 20, 21]) == ["160-180 19/20", "160-180 0/20", "100-200 59/100"]
 }
 
 test "an uncoupled trail's straight starts at its head" {
-  var (train, _, _) = new_train()
+  var (train, _, _) = two_car_train()
   var (rear, _) = train.uncouple(40, 160, name: 2)
   for sample in [170, 180] { rear.carry_straight_on(sample, 10) }
   expect readings_at(rear, [1, 20, 21]) == ["160-180 19/20", "160-180 0/20", "100-200 59/100"]
 }
 
 test "a straight never reaches back past a joint" {
-  var (rear, _, _) = new_train()
+  var (rear, _, _) = two_car_train()
   var engine = Trail<Int>.new(5000, allowance: 50, name: 2)
   engine.push(5030, 30)
   (joint, front) = each((0, "5030-5050 0/20"), (10, "5000-5050 20/50"), (30, "5000-5050 0/50"))
