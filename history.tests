@@ -90,7 +90,7 @@ test "after backing up, the path goes on from the turning point" {
   expect shown(history.at(6)) == "a-b 6/10"
 }
 
-test "backing up exactly to a sample, or to the start" {
+test "backing up exactly to a sample, or to the start, makes the given sample the head" {
   var history = abc()
   history.retract("at b", 4)
   expect shown(history.at(0)) == "at b" and shown(history.at(1)) == "a-b 9/10"
@@ -113,7 +113,7 @@ test "backing up by nothing is standing still" {
   expect shown(history.at(0)) == "c"
 }
 
-test "shunting back and forth needs no more memory" {
+test "backing up and going forward over and over keeps no more samples" {
   var history = abc()
   for _ in 0..100 {
     history.retract("back", 3)

@@ -131,13 +131,13 @@ test "the leader can back up by all of its room, even if that's more than one pu
   expect trail.length() == 0
 }
 
-test "backing up much too far is refused too" {
+test "backing up by more than the largest distance is refused if there is no room" {
   var (trail, _) = towing(100)
   distance = each(1 << 62, Int.max_value())
   expect trail.back_up(0, distance) fails NoRoom { room: 5, .. }
 }
 
-test "a refusal says how much room there was" {
+test "a refusal to back up says how much room there was" {
   expect "{NoRoom { distance: 3, room: 2 }}"
     == "can't back up by 3, as the trail only has room for 2"
 }

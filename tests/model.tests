@@ -176,13 +176,13 @@ const moves: List<Step> = [
   :back_up(3),
 ]
 
-test "and does so for every sequence of four small moves" {
+test "a trail agrees with its model after every sequence of four small moves" {
   steps: List<Step> = [:add(1), :push(2), each(moves), each(moves), each(moves), each(moves)]
   compare(4, steps)
 }
 
 // Generated lists are too short to keep hundreds of samples, or to go round the deque's memory.
-test "and on a long journey with a long train" {
+test "a trail agrees with its model on a long journey with a long train" {
   var rng = random.new(7), steps = List<Step>()
   for _ in 0..2000 {
     distance = rng.below(4)
@@ -280,7 +280,7 @@ test "a yard of trails agrees with its models after any shunting" (shunts: List<
   compare_yard(shunts)
 }
 
-test "and wherever a path of two small moves is cut, joined and crossed" {
+test "a yard agrees with its models wherever a path of two small moves is cut, joined and crossed" {
   distance = each(0..=4)
   shunts: List<Shunt> = [
     :alone(each(moves)),
@@ -294,7 +294,7 @@ test "and wherever a path of two small moves is cut, joined and crossed" {
   compare_yard(shunts.map(shunt => (2, shunt)))
 }
 
-test "and through a long day's shunting" {
+test "a yard agrees with its models through a long day's shunting" {
   var rng = random.new(7), shunts = List<(Pick, Shunt)>()
   for _ in 0..5000 {
     shunt: Shunt = match rng.below(10) {

@@ -37,6 +37,6 @@ test "a distance that's out of range panics, except that backing up too far is r
   }
 }
 
-test "but reading at such a distance just finds nothing" {
+test "reading at a distance that's out of range finds nothing" {
   expect Trail<Int>.new(0).at(each(Int.min_value(), -1, largest + 1, Int.max_value())) is none
 }

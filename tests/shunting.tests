@@ -239,7 +239,7 @@ test "a joint beyond the largest distance is too far even for a car at the rear'
   expect line.couple(edit siding, largest).size == 1
 }
 
-test "a refusal says what was wrong" {
+test "a refusal to shunt says what was wrong" {
   expect CantShunt.all.map(refusal => "{refusal}") == [
     "the two trails have the same name",
     "the trail doesn't reach that distance",

@@ -45,7 +45,7 @@ test "the leader can back up along a lengthened stretch" {
   expect train.back_up(249, 1) fails NoRoom { distance: 1, room: 0 }
 }
 
-test "a new trail goes forward first, and then lengthens that stretch" {
+test "on a new trail, carrying straight on starts a stretch and then lengthens it" {
   var path = Trail<Int>.new(7, allowance: 50)
   path.carry_straight_on(17, 10)
   expect shown(path.at(4)) == "7-17 6/10"
@@ -53,7 +53,7 @@ test "a new trail goes forward first, and then lengthens that stretch" {
   expect path.length() == 15 and shown(path.at(9)) == "7-22 6/15"
 }
 
-test "a trail that was trimmed to nothing goes forward too" {
+test "on a trail that was trimmed to nothing, carrying straight on starts a stretch" {
   var path = Trail<Int>.new(0)
   path.push(10, 10)
   car = path.add_follower(3)
