@@ -1,6 +1,6 @@
 // A railway game drops cars, picks them up and backs into sidings.
 import trail { CantShunt, Follower, Handover, NoRoom, Trail, UnknownFollower }
-import ../helpers { largest, shown }
+import ../helpers { largest, readings_at, shown, two_car_train }
 
 data Cars { a: Follower, b: Follower, b2: Follower, c: Follower }
 
@@ -85,9 +85,21 @@ test "a cut may be along a jump, and hands over a car that the trail hasn't reac
   path.push(510, 10)
   (rear, handovers) = path.uncouple(15, 77, name: 6)
   expect rear.length() == 25 and rear.room_to_back_up() == 0
-  expect [0, 1, 16].map(distance => shown(rear.at(distance))) == ["77", "10", "0-10 9/10"]
+  expect readings_at(rear, [0, 1, 16]) == ["77", "10", "0-10 9/10"]
   expect leavers(handovers) == cars and new_distances(rear, handovers) == [10, 75]
   expect handovers.map(car => shown(rear.locate(car.now))) == ["10", "none"]
+}
+
+test "a cut exactly at a jump of no distance leaves the landing with the front" {
+  var (train, _, b) = two_car_train()
+  train.jump(5000)
+  train.push(5040, 40)
+  (rear, handovers) = train.uncouple(40, 77, name: 2)
+  expect shown(train.at(40)) == "5000-5040 0/40"
+  expect rear.length() == 160 and rear.room_to_back_up() == 50
+  expect readings_at(rear, [0, 1]) == ["77", "100-200 99/100"]
+  expect leavers(handovers) == [b] and new_distances(rear, handovers) == [110]
+  expect shown(rear.locate(handovers[0].now)) == "0-100 90/100"
 }
 
 test "a cut may be at either end of the trail" {
@@ -103,6 +115,18 @@ test "cars that tie are listed in the order that they joined, however they were 
   for car in [cars.b, cars.a, cars.c] { train.move_follower(car, 200) }
   (_, handovers) = train.uncouple(150, 850, name: 3)
   expect leavers(handovers) == [cars.c, cars.a, cars.b, cars.b2]
+}
+
+test "a car that's handed over joins after those that are already there" {
+  var parked = Trail<Int>.new(7000, name: 2)
+  _ = parked.add_follower(0)
+  var (train, _, b) = two_car_train()
+  p = train.couple(edit parked, 150)[0].now
+  expect train.length() == 150 and train.room_to_back_up() == 0
+
+  (rear, handovers) = train.uncouple(100, 100, name: 3)
+  expect leavers(handovers) == [b, p] and new_distances(rear, handovers) == [50, 50]
+  expect handovers.all(car => shown(rear.locate(car.now)) == "0-100 50/100")
 }
 
 test "uncoupling is refused for the name, and then for the distance" {
@@ -144,6 +168,27 @@ test "parked cars are picked up where they stand, and pulled across the joint" {
   expect train.length() == 430 and shown(train.locate(handovers[1].now)) == "5000-5100 80/100"
   train.push(1060, 20)
   expect shown(train.locate(handovers[1].now)) == "0-800 680/800"
+}
+
+test "coupling a rear that has no path cuts the track short" {
+  var (train, _, _) = two_car_train(), parked = Trail<Int>.new(7000, name: 2)
+  _ = parked.add_follower(10)
+  car = train.couple(edit parked, 160)[0].now
+  expect train.length() == 160 and train.room_to_back_up() == 0
+  expect train.distance_of(car) == 170 and train.locate(car) is none
+  train.push(210, 10)
+  expect shown(train.locate(car)) == "0-100 40/100"
+}
+
+test "a joint may be partway along a jump" {
+  var (train, _, b) = two_car_train(), siding = Trail<Int>.new(9000, allowance: 100, name: 2)
+  train.jump(5000, 200)
+  siding.push(9100, 100)
+  _ = train.couple(edit siding, 160)
+  expect train.length() == 260 and train.room_to_back_up() == 110
+  expect readings_at(train, [160, 161]) == ["200", "9000-9100 99/100"]
+  train.back_up(200, 20)
+  expect shown(train.locate(b)) == "9000-9100 90/100"
 }
 
 test "one train after another backs into a siding that it never drove along" {

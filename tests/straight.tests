@@ -37,6 +37,13 @@ test "a push starts a new straight" {
   expect shown(train.locate(a)) == "220-5030 10/40" and shown(train.locate(b)) == "100-220 10/120"
 }
 
+test "a push of 0 doesn't start a new straight" {
+  var (train, a, b) = two_car_train()
+  train.push(999, 0)
+  train.carry_straight_on(5000, 50)
+  expect shown(train.locate(a)) == "100-5000 120/150" and shown(train.locate(b)) == "100-5000 0/150"
+}
+
 test "the leader can back up along a lengthened stretch" {
   var (train, a, b) = two_car_train()
   train.carry_straight_on(300, 100)
@@ -115,4 +122,13 @@ test "a straight never reaches back past a joint" {
   _ = engine.couple(edit rear, joint)
   for sample in [5040, 5050] { engine.carry_straight_on(sample, 10) }
   expect readings_at(engine, [joint + 20, joint + 21]) == [front, "100-200 99/100"]
+}
+
+test "uncoupling and coupling again leaves a joint in a straight" {
+  var (train, _, _) = two_car_train()
+  var (rear, _) = train.uncouple(10, 190, name: 2)
+  a = train.couple(edit rear, 10)[0].now
+  train.carry_straight_on(220, 20)
+  expect train.distance_of(a) == 30 and shown(train.locate(a)) == "100-220 90/120"
+  expect shown(train.at(31)) == "100-200 89/100"
 }
