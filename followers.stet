@@ -25,7 +25,7 @@ pub type Followers {
   claim @by_distance.is_valid()
   claim every id, distance in @distances { id < @next_id and @by_distance.has((distance, id)) }
   claim every entry in @by_distance.entries() { @distances.get(entry.key.1) == entry.key.0 }
-  claim every method { @remembers_names_of(old self) }
+  claim every method { @reuses_no_follower_of(old self) }
 
 pub fn Followers.new(trail_name: Int) -> Followers {
   claim result.trail_name == trail_name
@@ -42,7 +42,7 @@ pub fn Followers.new(trail_name: Int) -> Followers {
 
 pub fn Followers.add(edit self, distance: Distance) -> Follower {
   claim (old self).distance_of(result) is none and @distance_of(result) == distance
-  claim not (old self).has_named(result) and @has_named(result)
+  claim not (old self).has_given_out(result) and @has_given_out(result)
   claim @differs_only_in(result, old self)
 
   id = @new_id()
@@ -96,7 +96,7 @@ pub fn Followers.hand_over(
 
   claim @gave_up(result, old self, limit)
   claim other.took_in(result, old other, old self, shift)
-  claim other.remembers_names_of(old other)
+  claim other.reuses_no_follower_of(old other)
 
   var handovers = List<Handover>()
   leavers = @farther_than(limit)
@@ -169,15 +169,16 @@ pub fn Followers.farthest(self) -> Distance {
 }
 
 // Whether this follower has been given out, even if it has since been removed.
-pub spec fn Followers.has_named(self, follower: Follower) -> Bool {
+pub spec fn Followers.has_given_out(self, follower: Follower) -> Bool {
   follower.trail_name == @trail_name and follower.id < @next_id
 }
 
-// Whether each follower that was given out is still taken, and each removed one is still gone.
-pub spec fn Followers.remembers_names_of(self, before: Followers) -> Bool {
+// Whether each follower that had been given out still counts as given out, so that it can't be
+// given out again, and each one that had left is still gone.
+pub spec fn Followers.reuses_no_follower_of(self, before: Followers) -> Bool {
   every follower: Follower {
-    if before.has_named(follower) {
-      @has_named(follower)
+    if before.has_given_out(follower) {
+      @has_given_out(follower)
         and if before.distance_of(follower) is none { @distance_of(follower) is none }
     }
   }
@@ -221,7 +222,7 @@ pub spec fn Followers.took_in(
   shift: Int,
 ) -> Bool {
   (every car in list {
-    not before.has_named(car.now)
+    not before.has_given_out(car.now)
       and source.distance_of(car.was) is some(distance)
       and @distance_of(car.now) == distance + shift
   })

@@ -53,7 +53,7 @@ pub fn nobody_falls_off(edit trail: Trail<Int>, follower: Follower, moves: [(Mov
   }
 }
 
-// Whatever happens after a follower is removed, its name never finds, moves or removes another.
+// Whatever happens after a follower is removed, it never finds, moves or removes another.
 pub fn a_removed_follower_stays_gone(edit trail: Trail<Int>, gone: Follower, changes: [Change]) {
   require trail.distance_of(gone) is not none
 
@@ -61,7 +61,7 @@ pub fn a_removed_follower_stays_gone(edit trail: Trail<Int>, gone: Follower, cha
 
   trail.remove_follower(gone)
   for change in changes {
-    invariant trail.has_named(gone) and trail.distance_of(gone) is none
+    invariant trail.has_given_out(gone) and trail.distance_of(gone) is none
 
     apply(edit trail, change)
   }
@@ -446,12 +446,12 @@ pub fn shunting_brings_nobody_back(
   gone: Follower,
   shunts: [Shunt],
 ) {
-  proved require trail.has_named(gone) and trail.distance_of(gone) is none
+  proved require trail.has_given_out(gone) and trail.distance_of(gone) is none
 
   claim trail.distance_of(gone) is none
 
   for next in shunts {
-    invariant trail.has_named(gone) and trail.distance_of(gone) is none
+    invariant trail.has_given_out(gone) and trail.distance_of(gone) is none
 
     shunt(edit trail, edit other, next) catch _ {}
   }

@@ -30,7 +30,7 @@ pub type Trail<T: Owned> {
   claim @history.ends_at_tail()
   claim @followers.trail_name == @name
   claim every method { @name == old @name }
-  claim every method { @followers.remembers_names_of(old @followers) }
+  claim every method { @followers.reuses_no_follower_of(old @followers) }
 
 // The leader was asked to back up by `distance`, and there was only `room` for less.
 pub data NoRoom { distance: Int, room: Int }
@@ -185,7 +185,7 @@ pub fn Trail.locate(self, follower: Follower) -> Reading<T>? {
 // no reading until the leader has gone the difference.
 pub fn Trail.add_follower(edit self, distance: Distance) -> Follower {
   claim (old self).distance_of(result) is none and @distance_of(result) == distance
-  claim not (old self).has_named(result) and @has_named(result)
+  claim not (old self).has_given_out(result) and @has_given_out(result)
   claim @differs_only_in(result, old self)
 
   @followers.add(distance)
@@ -260,7 +260,7 @@ pub fn Trail.couple<T: Owned + Copy>(edit self, edit rear: Trail<T>, joint: Int)
   claim if fails CantShunt(refusal) { (old self).why_not_couple(old rear, joint) == refusal }
   claim if fails { identical(self, old self) and identical(rear, old rear) }
   claim @allowance == old @allowance and rear.name == old rear.name and rear.has_path_of(old rear)
-  claim rear.followers.remembers_names_of(old rear.followers)
+  claim rear.followers.reuses_no_follower_of(old rear.followers)
   claim every back in 0..=joint { identical(@at(back), (old self).at(back)) }
   claim if succeeds { @ends_with(old rear, joint) }
   claim if succeeds {
@@ -299,7 +299,9 @@ pub spec fn Trail.head_span(self) -> Int { @history.head_span() }
 pub spec fn Trail.sample_count(self) -> Int { @history.sample_count() }
 
 // Whether this follower has been given out, even if it has since been removed.
-pub spec fn Trail.has_named(self, follower: Follower) -> Bool { @followers.has_named(follower) }
+pub spec fn Trail.has_given_out(self, follower: Follower) -> Bool {
+  @followers.has_given_out(follower)
+}
 
 // Whether the old path is `distance` farther behind the head, and is kept for just as far as the
 // farthest follower plus the allowance.

@@ -99,7 +99,7 @@ test "a follower can be moved, unless it has been removed" {
   expect trail.remove_follower(cart) fails UnknownFollower {}
 }
 
-test "a removed follower's name stays unknown, however many come and go" {
+test "a removed follower stays unknown, however many come and go" {
   var trail = Trail<Int>.new(0), removed = List<Follower>()
   if each(false, true) { _ = trail.add_follower(0) }  // Whether one follower stays throughout.
   for _ in 0..300 {
