@@ -13,6 +13,10 @@ Follower is Equal
 // it `now`.
 pub data Handover { was: Follower, now: Follower }
 
+// Which followers go to another trail. Coupling takes everybody, even one at the very head, and
+// uncoupling takes those that are farther than the cut.
+pub type Leaving = everybody | farther_than(Int)
+
 // by_distance has a (distance, id) for each follower, so that moving or removing the farthest one
 // doesn't take a search for the next. Ids are never reused.
 pub type Followers {
@@ -84,22 +88,27 @@ pub fn Followers.remove(edit self, follower: Follower) -> Bool {
   true
 }
 
-// Moves each follower that's farther than `limit` to `other`, and adds `shift` to its distance.
+// Moves each follower that's leaving to `other`, and adds `shift` to its distance.
 pub fn Followers.hand_over(
   edit self,
   edit other: Followers,
-  limit: Int,
+  leaving: Leaving,
   shift: Int,
 ) -> List<Handover> {
-  // Each new distance has to be in range.
-  require limit + shift >= -1, @is_empty() or @farthest() + shift <= max_distance
+  // Each new distance has to be in range, from the nearest that could leave to the farthest.
+  require match leaving {
+    :everybody => shift >= 0
+    :farther_than(cut) => cut + 1 + shift >= 0
+  }
 
-  claim @gave_up(result, old self, limit)
+  require @is_empty() or @farthest() + shift <= max_distance
+
+  claim @gave_up(result, old self, leaving)
   claim other.took_in(result, old other, old self, shift)
   claim other.reuses_no_follower_of(old other)
 
   var handovers = List<Handover>()
-  leavers = @farther_than(limit)
+  leavers = @leavers(leaving)
   for done, (distance, id) in leavers {
     invariant handovers.size == done
     invariant @trail_name == old @trail_name and other.trail_name == old other.trail_name
@@ -131,15 +140,22 @@ pub fn Followers.hand_over(
   handovers
 }
 
-// Returns the (distance, id) of each follower that's farther than `limit`, in ascending order.
-fn Followers.farther_than(self, limit: Int) -> List<(Int, Int)> {
-  claim every key in result { key.0 > limit and @distances.get(key.1) == key.0 }
-  claim every id, distance in @distances { distance <= limit or result.has((distance, id)) }
+// Returns the (distance, id) of each follower that's leaving, in ascending order.
+fn Followers.leavers(self, leaving: Leaving) -> List<(Int, Int)> {
+  claim every key in result { leaving.includes(key.0) and @distances.get(key.1) == key.0 }
+  claim every id, distance in @distances {
+    if leaving.includes(distance) { result.has((distance, id)) }
+  }
+
   claim every j in 0..result.size {
     every i in 0..j { result[i] < result[j] }
   }
 
-  @by_distance.iter().greater_than((limit, Int.max_value())).map((key, _) => key)
+  match leaving {
+    :everybody => @by_distance.keys()
+    :farther_than(cut) =>
+      @by_distance.iter().greater_than((cut, Int.max_value())).map((key, _) => key)
+  }
 }
 
 // Every trail counts its ids from 0, so an id means nothing until this has checked whose it is.
@@ -190,17 +206,24 @@ pub spec fn Followers.differs_only_in(self, follower: Follower, before: Follower
   }
 }
 
-// Whether the list has each follower that was farther than `limit` just once, by distance and then
-// by when it joined, and those are gone, and the rest are as they were.
-pub spec fn Followers.gave_up(self, list: [Handover], before: Followers, limit: Int) -> Bool {
+spec fn Leaving.includes(self, distance: Int) -> Bool {
+  match self {
+    :everybody => true
+    :farther_than(cut) => distance > cut
+  }
+}
+
+// Whether the list has each follower that was leaving just once, by distance and then by when it
+// joined, and those are gone, and the rest are as they were.
+pub spec fn Followers.gave_up(self, list: [Handover], before: Followers, leaving: Leaving) -> Bool {
   (every car in list {
-    before.distance_of(car.was) is some(distance) and distance > limit
+    before.distance_of(car.was) is some(distance) and leaving.includes(distance)
   })
     and (every j in 0..list.size {
       every i in 0..j { before.rank(list[i].was) < before.rank(list[j].was) }
     })
     and every follower: Follower {
-      if before.distance_of(follower) is some(distance) and distance > limit {
+      if before.distance_of(follower) is some(distance) and leaving.includes(distance) {
         @distance_of(follower) is none and any car in list { car.was == follower }
       } else {
         @distance_of(follower) == before.distance_of(follower)

@@ -238,7 +238,7 @@ pub fn Trail.uncouple<T: Owned + Copy>(
 
   claim if succeeds { @ends_with(result.0, cut) }
   claim if succeeds {
-    @followers.gave_up(result.1, old @followers, cut)
+    @followers.gave_up(result.1, old @followers, :farther_than(cut))
       and result.0.followers.took_in(result.1, Followers.new(name), old @followers, -cut)
   }
 
@@ -246,7 +246,7 @@ pub fn Trail.uncouple<T: Owned + Copy>(
   if not 0 <= cut <= @length() { fail :off_the_trail }
 
   var dropped = Followers.new(name)
-  handovers = @followers.hand_over(edit dropped, limit: cut, shift: -cut)
+  handovers = @followers.hand_over(edit dropped, :farther_than(cut), shift: -cut)
   history = @history.copy_behind(cut, sample)
   (Trail { history, followers: dropped, allowance: @allowance, name }, handovers)
 }
@@ -264,7 +264,7 @@ pub fn Trail.couple<T: Owned + Copy>(edit self, edit rear: Trail<T>, joint: Int)
   claim every back in 0..=joint { identical(@at(back), (old self).at(back)) }
   claim if succeeds { @ends_with(old rear, joint) }
   claim if succeeds {
-    rear.followers.gave_up(result, old rear.followers, -1)
+    rear.followers.gave_up(result, old rear.followers, :everybody)
       and @followers.took_in(result, old @followers, old rear.followers, joint)
   }
 
@@ -274,7 +274,7 @@ pub fn Trail.couple<T: Owned + Copy>(edit self, edit rear: Trail<T>, joint: Int)
   if not rear.fits_behind(joint) { fail :too_long }
 
   @history.replace_behind(joint, rear.history)
-  rear.followers.hand_over(edit @followers, limit: -1, shift: joint)
+  rear.followers.hand_over(edit @followers, :everybody, shift: joint)
 }
 
 // Whether the length and every follower's distance would be in range with `joint` added. The joint
