@@ -1,13 +1,21 @@
 // The path that a leader took, read by distance behind its head. It knows nothing of followers.
+//
+// A path is a row of marks, each with a sample, and a link joins each mark to the one before it.
+// A link is either a stretch or a gap. A place on a stretch reads as the samples at both its ends.
+// A place in a gap reads as just the older one, so nothing is ever blended across a gap.
+//
+// A jump leaves a gap as long as its distance. There's also a gap of no distance behind the first
+// sample, a turning point, an uncoupled head and a joint. Where that puts two marks at one place,
+// the place reads from the newer one, and the older one only shows if it ends a stretch.
 
 part proofs/history
 
 import ./peak { Peak }
 import ./reading { Distance, Fraction, Reading, is_between, is_on, max_distance, shows }
 
-// How the leader reached a mark from the one before it. Only a stretch may be blended, and it holds
-// the fraction that's read at the earlier mark. That's 0, unless a joint has cut off its start.
-type Link = stretch(Fraction) | jump
+// A stretch holds the fraction that's read at its older end. That's 0, unless a joint has cut off
+// its start.
+type Link = stretch(Fraction) | gap
 
 // A sample, and where it is on the path. The odometer counts from the first sample and is never
 // reset, so it's an i128, which no run is long enough to fill. It's negative on a path that was
@@ -28,7 +36,7 @@ pub type History<T: Owned> { marks: Deque<Mark<T>>, peak: Peak, pub readonly len
 pub fn History.new(take start: T) -> History<T> {
   claim result.length == 0 and identical(result.head(), old start)
 
-  marks = Deque.of([Mark { sample: start, odometer: 0, link: :jump }])
+  marks = Deque.of([Mark { sample: start, odometer: 0, link: :gap }])
   History { marks, peak: Peak.new(), length: 0 }
 }
 
@@ -50,8 +58,8 @@ pub fn History.advance(edit self, take sample: T, distance: Distance) {
 }
 
 // Moves the head forward to a sample that takes its place, which lengthens the stretch that it
-// ends. If it ends none, or the denominator would be too large, this just advances. A landing has
-// to stay, or the sample would be blended with the far side of the jump.
+// ends. If it ends none, or the denominator would be too large, this just advances. A head that
+// ends a gap has to stay, or the sample would be blended with the far side of that gap.
 pub fn History.lengthen(edit self, take sample: T, distance: Distance) {
   require @length <= Int.max_value()
 
@@ -84,10 +92,10 @@ pub fn History.jump(edit self, take sample: T, distance: Distance) {
 
   odometer = @odometer_after(distance)
 
-  // A landing that the leader never moved on from can't be read again. If it stayed, jumping on the
-  // spot would fill memory.
-  if distance == 0 and @marks[@marks.size - 1].link is :jump { _ = @marks.pop_back() }
-  @marks.push_back(Mark { sample, odometer, link: :jump })
+  // No reading would show an old head that ends a gap. If it stayed, jumping on the spot would fill
+  // memory.
+  if distance == 0 and @marks[@marks.size - 1].link is :gap { _ = @marks.pop_back() }
+  @marks.push_back(Mark { sample, odometer, link: :gap })
   @length += distance
   @drop_marks_behind_tail()
 }
@@ -157,7 +165,7 @@ pub fn History.copy_behind<T: Owned + Copy>(self, cut: Int, take sample: T) -> H
   behind
 }
 
-// Replaces the path that's behind `joint` with a copy of `rear`. The joint is a jump of no
+// Replaces the path that's behind `joint` with a copy of `rear`. The joint is a gap of no
 // distance, from the rear's head to this path.
 pub fn History.replace_behind<T: Owned + Copy>(edit self, joint: Int, rear: History<T>) {
   require 0 <= joint <= @length, rear.length <= Int.max_value()
@@ -169,10 +177,10 @@ pub fn History.replace_behind<T: Owned + Copy>(edit self, joint: Int, rear: Hist
 
   @trim(joint)
   if rear.length == 0 { return }
-  @land_at_tail()
+  @open_gap_at_tail()
 
-  // As in any jump on the spot, a head that's itself a landing can't be read again.
-  count = rear.marks.size - if rear.marks[rear.marks.size - 1].link is :jump { 1 } else { 0 }
+  // No reading would show the rear's head if it ends a gap.
+  count = rear.marks.size - if rear.marks[rear.marks.size - 1].link is :gap { 1 } else { 0 }
   tail = @marks[0].odometer
   spec front = self
   for index in reverse 0..count {
@@ -203,13 +211,13 @@ pub fn History.replace_behind<T: Owned + Copy>(edit self, joint: Int, rear: Hist
   @drop_marks_behind_tail()
 }
 
-// Makes the oldest mark a landing that's exactly at the tail, without changing any reading.
-fn History.land_at_tail(edit self) {
+// Moves the oldest mark up to the tail and puts a gap behind it, without changing any reading.
+fn History.open_gap_at_tail(edit self) {
   require @ends_at_tail()
 
   claim @length == old @length and identical(@head(), (old self).head())
   claim @is_shifted(old self, 0)
-  claim @marks[0].odometer == @odometer() - @length and @marks[0].link is :jump
+  claim @marks[0].odometer == @odometer() - @length and @marks[0].link is :gap
 
   tail = @odometer() - @length
   if @marks.size > 1 and @marks[1].link is :stretch(start) {
@@ -218,7 +226,7 @@ fn History.land_at_tail(edit self) {
   }
 
   @marks[0].odometer = tail
-  @marks[0].link = :jump
+  @marks[0].link = :gap
 }
 
 // The newest mark that isn't ahead of the tail stays, since the tail's reading needs it.
@@ -378,7 +386,7 @@ spec fn is_in_order<T: Owned>(marks: [Mark<T>]) -> Bool {
 spec fn is_spread_out<T: Owned>(marks: [Mark<T>]) -> Bool {
   every i in 1..marks.size {
     if marks[i - 1].odometer == marks[i].odometer {
-      marks[i - 1].link is :stretch(_) and marks[i].link is :jump
+      marks[i - 1].link is :stretch(_) and marks[i].link is :gap
     }
   }
 }

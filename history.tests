@@ -59,7 +59,7 @@ test "along a jump that has a distance, readings wait at the takeoff" {
   expect shown(history.at(4)) == "b-c 3/4"
 }
 
-test "jumping on the spot keeps only the last landing" {
+test "jumping on the spot keeps only the last jump's sample" {
   var history = abc()
   for n in 0..100 { history.jump("x{n}", 0) }
   expect shown(history.at(0)) == "x99"

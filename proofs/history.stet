@@ -18,7 +18,7 @@ pub proof fn History.wastes_nothing(self) {
   @marks_take_room(@marks.size - 1)
 }
 
-// A mark is read at its own place, or at the tail if it's behind that. If a jump's landing hides it
+// A mark is read at its own place, or at the tail if it's behind that. If a newer mark hides it
 // there, it ends the stretch that's one unit farther back.
 proof fn History.mark_is_shown(self, index: Int) {
   require @ends_at_tail(), @length <= Int.max_value(), 0 <= index < @marks.size
@@ -51,14 +51,14 @@ proof fn History.reads_as_front(self, front: History<T>, back: Int) {
   claim identical(@at(back), front.at(back))
 }
 
-// The first `count` marks are the rear's. If its head was left out, the joint's landing stands in.
+// The first `count` marks are the rear's. If its head was left out, the joint's mark stands in.
 proof fn History.reads_as_rear(self, rear: History<T>, count: Int, joint: Int, back: Int) {
   require 0 <= joint < back <= min(@length, Int.max_value()), @length == joint + rear.length
   require count
-    == rear.marks.size - if rear.marks[rear.marks.size - 1].link is :jump { 1 } else { 0 }
+    == rear.marks.size - if rear.marks[rear.marks.size - 1].link is :gap { 1 } else { 0 }
   require count < @marks.size,
     @marks[count].odometer == @odometer() - joint,
-    @marks[count].link is :jump
+    @marks[count].link is :gap
   require every i in 0..count {
     @marks[i].is_moved(rear.marks[i], @odometer() - joint - rear.odometer())
   }
