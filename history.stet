@@ -90,13 +90,24 @@ pub fn History.jump(edit self, take sample: T, distance: Distance) {
   claim @is_shifted(old self, distance)
   claim @ends_at_tail()
 
-  odometer = @odometer_after(distance)
+  if distance == 0 { return @replace_head(sample) }
+  @marks.push_back(Mark { sample, odometer: @odometer_after(distance), link: :gap })
+  @length += distance
+  @drop_marks_behind_tail()
+}
+
+// Makes a sample the head, with a gap of no distance behind it. No other reading changes.
+fn History.replace_head(edit self, take sample: T) {
+  claim @length == old @length and identical(@head(), old sample)
+  claim @is_shifted(old self, 0)
+  claim @ends_at_tail()
+
+  odometer = @odometer()
 
   // No reading would show an old head that ends a gap. If it stayed, jumping on the spot would fill
   // memory.
-  if distance == 0 and @marks[@marks.size - 1].link is :gap { _ = @marks.pop_back() }
+  if @marks[@marks.size - 1].link is :gap { _ = @marks.pop_back() }
   @marks.push_back(Mark { sample, odometer, link: :gap })
-  @length += distance
   @drop_marks_behind_tail()
 }
 
@@ -123,7 +134,7 @@ pub fn History.retract(edit self, take sample: T, distance: Int) {
 
   // The sample may be anywhere, even beyond a jump that was just retracted, so it isn't blended
   // with the older path.
-  @jump(sample, 0)
+  @replace_head(sample)
 }
 
 // Forgets whatever is more than `reach` behind the head.
@@ -161,7 +172,7 @@ pub fn History.copy_behind<T: Owned + Copy>(self, cut: Int, take sample: T) -> H
 
   var behind = History { marks, peak: Peak.new(), length: @length - cut }
   prove behind.is_shifted(self, -cut)
-  behind.jump(sample, 0)
+  behind.replace_head(sample)
   behind
 }
 
