@@ -71,12 +71,16 @@ pub fn History.lengthen(edit self, take sample: T, distance: Distance) {
   }
 
   if distance == 0 { return }
-  last = @marks.size - 1
   if @length > 0
-      and @marks[last].link is :stretch(start)
+      and @newest().link is :stretch(start)
       and distance <= max_distance - start.denominator {
     longer = Fraction { ..start, denominator: start.denominator + distance }
-    @marks[last] = Mark { sample, odometer: @odometer_after(distance), link: :stretch(longer) }
+    @marks[@marks.size - 1] = Mark {
+      sample,
+      odometer: @odometer_after(distance),
+      link: :stretch(longer),
+    }
+
     @length += distance
   } else {
     @advance(sample, distance)
@@ -102,11 +106,11 @@ fn History.replace_head(edit self, take sample: T) {
   claim @is_shifted(old self, 0)
   claim @ends_at_tail()
 
-  odometer = @odometer()
+  odometer = @head_odometer()
 
   // No reading would show an old head that ends a gap. If it stayed, jumping on the spot would fill
   // memory.
-  if @marks[@marks.size - 1].link is :gap { _ = @marks.pop_back() }
+  if @newest().link is :gap { _ = @marks.pop_back() }
   @marks.push_back(Mark { sample, odometer, link: :gap })
   @drop_marks_behind_tail()
 }
@@ -121,7 +125,7 @@ pub fn History.retract(edit self, take sample: T, distance: Int) {
   claim distance == 0 or @ends_at_tail()
 
   if distance == 0 { return }
-  target = @odometer() - distance
+  target = @head_odometer() - distance
   while @marks.size > 1 and @marks[@marks.size - 2].odometer >= target {
     invariant 0 < @marks.size <= old @marks.size and @marks[@marks.size - 1].odometer >= target
     invariant identical(@marks.items(), (old @marks.items())[..@marks.size])
@@ -158,7 +162,7 @@ pub fn History.copy_behind<T: Owned + Copy>(self, cut: Int, take sample: T) -> H
   claim result.is_shifted(self, -cut)
   claim result.ends_at_tail()
 
-  target = @odometer() - cut
+  target = @head_odometer() - cut
   var marks = Deque<Mark<T>>()
   while @marks[marks.size].odometer < target {
     invariant marks.size < @marks.size and identical(marks.items(), @marks.items()[..marks.size])
@@ -191,20 +195,20 @@ pub fn History.replace_behind<T: Owned + Copy>(edit self, joint: Int, rear: Hist
   @open_gap_at_tail()
 
   // No reading would show the rear's head if it ends a gap.
-  count = rear.marks.size - if rear.marks[rear.marks.size - 1].link is :gap { 1 } else { 0 }
+  count = rear.marks.size - if rear.newest().link is :gap { 1 } else { 0 }
   tail = @marks[0].odometer
   spec front = self
   for index in reverse 0..count {
     invariant @marks.size == front.marks.size + count - index
     invariant identical(@marks.items()[count - index..], front.marks.items())
     invariant every i in 0..count - index {
-      @marks[i].is_moved(rear.marks[index + i], tail - rear.odometer())
+      @marks[i].is_moved(rear.marks[index + i], tail - rear.head_odometer())
     }
 
     mark = rear.marks[index]
     @marks.push_front(Mark {
       ..mark,
-      odometer: rebased(mark.odometer, from: rear.odometer(), to: tail),
+      odometer: rebased(mark.odometer, from: rear.head_odometer(), to: tail),
     })
   }
 
@@ -228,9 +232,9 @@ fn History.open_gap_at_tail(edit self) {
 
   claim @length == old @length and identical(@head(), (old self).head())
   claim @is_shifted(old self, 0)
-  claim @marks[0].odometer == @odometer() - @length and @marks[0].link is :gap
+  claim @marks[0].odometer == @head_odometer() - @length and @marks[0].link is :gap
 
-  tail = @odometer() - @length
+  tail = @tail_odometer()
   if @marks.size > 1 and @marks[1].link is :stretch(start) {
     numerator = start.numerator + Int(tail - @marks[0].odometer)
     @marks[1].link = :stretch(Fraction { ..start, numerator })
@@ -247,7 +251,7 @@ fn History.drop_marks_behind_tail(edit self) {
   claim @ends_at_tail()
   claim @has_newest_marks_of(old self)
 
-  tail = @odometer() - @length
+  tail = @tail_odometer()
   while @marks.size > 1 and @marks[1].odometer <= tail { _ = @marks.pop_front() }
   if @peak.should_shrink_to(@marks.size) { @marks.shrink_to_fit() }
 }
@@ -258,7 +262,7 @@ pub fn History.at(self, distance: Int) -> Reading<T>? {
   claim if distance == 0 { is_on(result, @head()) }
 
   if not 0 <= distance <= @length { return none }
-  target = @odometer() - distance
+  target = @head_odometer() - distance
   index = @last_mark_up_to(target)
   behind = @marks[index]
   if @marks.get(index + 1) is some(ahead) and ahead.link is :stretch(start) {
@@ -273,17 +277,26 @@ pub fn History.at(self, distance: Int) -> Reading<T>? {
   }
 }
 
-// Whether every mark but the oldest is ahead of the tail.
+// Whether every mark but the oldest is ahead of the tail. Only claims and requirements use this,
+// but it can't be a spec function, since open_gap_at_tail's plain `require` has to be able to run.
+// A `proved require` there would stop a user's program from releasing.
 pub fn History.ends_at_tail(self) -> Bool {
-  @marks.size == 1 or @marks[1].odometer > @odometer() - @length
+  @marks.size == 1 or @marks[1].odometer > @head_odometer() - @length
 }
 
-fn History.odometer(self) -> i128 { @marks[@marks.size - 1].odometer }
+fn History.newest(self) -> read Mark<T> { @marks[@marks.size - 1] }
+
+fn History.head_odometer(self) -> i128 { @newest().odometer }
+
+fn History.tail_odometer(self) -> i128 { @head_odometer() - @length }
 
 // This is a function of its own so that proved.stet can allow its overflow, and no other panic.
-fn History.odometer_after(self, distance: Distance) -> i128 { @odometer() + distance }
+// `must only panic explicitly` lets its guard stay, since it takes an i128 plus an Int for a count.
+fn History.odometer_after(self, distance: Distance) -> i128 { @head_odometer() + distance }
 
 // Converts an odometer from a path on which some place is at `from`, to one on which it's at `to`.
+// Sums of two i128s aren't counts, so a release would reject their guards, and nothing bounds an
+// odometer to prove them by. That's why they're checked by hand, with an explicit panic.
 fn rebased(odometer: i128, from: i128, to: i128) -> i128 {
   if odometer.checked_sub(from) is some(offset) and to.checked_add(offset) is some(sum) {
     return sum
@@ -308,7 +321,8 @@ fn History.last_mark_up_to(self, target: i128) -> Int {
   low
 }
 
-// The claims above are written in terms of these definitions, which are never compiled.
+// The claims above are written in terms of these definitions, which are never compiled. They spell
+// out the newest mark for themselves, so that they'd catch a slip in `newest`.
 
 pub spec fn History.head(self) -> T { @marks[@marks.size - 1].sample }
 
@@ -336,7 +350,7 @@ pub spec fn History.head_span(self) -> Int {
 // How much of the path is on that stretch, whose start may be cut off by the tail or a joint.
 pub spec fn History.straight_part(self) -> Int {
   if @head_span() == 0 { return 0 }
-  Int(min(@odometer() - @marks[@marks.size - 2].odometer, @length))
+  Int(min(@head_odometer() - @marks[@marks.size - 2].odometer, @length))
 }
 
 // Whether one stretch covers both the old straight part and the `moved` since, with the numerators

@@ -25,7 +25,7 @@ proof fn History.mark_is_shown(self, index: Int) {
 
   claim any back: Int { shows(@at(back), @marks[index].sample) }
 
-  spec place = Int(min(@odometer() - @marks[index].odometer, @length))
+  spec place = Int(min(@head_odometer() - @marks[index].odometer, @length))
   if index + 1 < @marks.size and @marks[index + 1].odometer == @marks[index].odometer {
     prove shows(@at(place + 1), @marks[index].sample)
   } else {
@@ -37,7 +37,7 @@ proof fn History.mark_is_shown(self, index: Int) {
 proof fn History.marks_take_room(self, index: Int) {
   require @ends_at_tail(), 0 <= index < @marks.size
 
-  claim index == 0 or index <= 2 * (@marks[index].odometer - (@odometer() - @length))
+  claim index == 0 or index <= 2 * (@marks[index].odometer - @tail_odometer())
 
   if index > 2 { @marks_take_room(index - 2) }
 }
@@ -54,17 +54,16 @@ proof fn History.reads_as_front(self, front: History<T>, back: Int) {
 // The first `count` marks are the rear's. If its head was left out, the joint's mark stands in.
 proof fn History.reads_as_rear(self, rear: History<T>, count: Int, joint: Int, back: Int) {
   require 0 <= joint < back <= min(@length, Int.max_value()), @length == joint + rear.length
-  require count
-    == rear.marks.size - if rear.marks[rear.marks.size - 1].link is :gap { 1 } else { 0 }
+  require count == rear.marks.size - if rear.newest().link is :gap { 1 } else { 0 }
   require count < @marks.size,
-    @marks[count].odometer == @odometer() - joint,
+    @marks[count].odometer == @head_odometer() - joint,
     @marks[count].link is :gap
   require every i in 0..count {
-    @marks[i].is_moved(rear.marks[i], @odometer() - joint - rear.odometer())
+    @marks[i].is_moved(rear.marks[i], @head_odometer() - joint - rear.head_odometer())
   }
 
   claim identical(@at(back), rear.at(back - joint))
 
-  spec index = rear.last_mark_up_to(rear.odometer() - (back - joint))
-  prove @last_mark_up_to(@odometer() - back) == index
+  spec index = rear.last_mark_up_to(rear.head_odometer() - (back - joint))
+  prove @last_mark_up_to(@head_odometer() - back) == index
 }
