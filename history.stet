@@ -194,35 +194,9 @@ pub fn History.replace_behind<T: Owned + Copy>(edit self, joint: Int, rear: Hist
   if rear.length == 0 { return }
   @open_gap_at_tail()
 
-  // No reading would show the rear's head if it ends a gap.
-  count = rear.marks.size - if rear.newest().link is :gap { 1 } else { 0 }
-  tail = @marks[0].odometer
   spec front = self
-  for index in reverse 0..count {
-    invariant @marks.size == front.marks.size + count - index
-    invariant identical(@marks.items()[count - index..], front.marks.items())
-    invariant every i in 0..count - index {
-      @marks[i].is_moved(rear.marks[index + i], tail - rear.head_odometer())
-    }
-
-    mark = rear.marks[index]
-    @marks.push_front(Mark {
-      ..mark,
-      odometer: rebased(mark.odometer, from: rear.head_odometer(), to: tail),
-    })
-  }
-
-  @length += rear.length
-  prove every back in 0..=joint { identical(@at(back), front.at(back)) } by {
-    @reads_as_front(front, back)
-  }
-
-  prove every back in joint + 1..=min(@length, Int.max_value()) {
-    identical(@at(back), rear.at(back - joint))
-  } by {
-    @reads_as_rear(rear, count, joint, back)
-  }
-
+  @prepend(rear)
+  proof @reads_as_its_parts(front, rear)
   @drop_marks_behind_tail()
 }
 
@@ -242,6 +216,36 @@ fn History.open_gap_at_tail(edit self) {
 
   @marks[0].odometer = tail
   @marks[0].link = :gap
+}
+
+// Adds a copy of `rear` behind the tail, rebased so that its head is where the tail was.
+fn History.prepend<T: Owned + Copy>(edit self, rear: History<T>) {
+  require @marks[0].odometer == @tail_odometer(), @marks[0].link is :gap
+  require @length <= Int.max_value(), 0 < rear.length <= Int.max_value()
+
+  claim @is_joined(old self, rear)
+
+  count = rear.count_shown_behind_joint()
+  tail = @marks[0].odometer
+  for index in reverse 0..count {
+    invariant @marks.size == old @marks.size + count - index
+    invariant identical(@marks.items()[count - index..], old @marks.items())
+    invariant every i in 0..count - index {
+      @marks[i].is_moved(rear.marks[index + i], tail - rear.head_odometer())
+    }
+
+    mark = rear.marks[index]
+    odometer = rebased(mark.odometer, from: rear.head_odometer(), to: tail)
+    @marks.push_front(Mark { ..mark, odometer })
+  }
+
+  @length += rear.length
+}
+
+// Returns how many marks would still show if this path were joined on behind another. The joint's
+// own mark hides a head that ends a gap.
+fn History.count_shown_behind_joint(self) -> Int {
+  if @newest().link is :gap { @marks.size - 1 } else { @marks.size }
 }
 
 // The newest mark that isn't ahead of the tail stays, since the tail's reading needs it.
@@ -387,6 +391,21 @@ pub spec fn History.shows_every_sample(self) -> Bool {
   every index in 0..@marks.size {
     any back: Int { shows(@at(back), @marks[index].sample) }
   }
+}
+
+// Whether the marks are the rear's, less a hidden head and moved up to the front's tail, then a
+// gap, and then the front's.
+spec fn History.is_joined(self, front: History<T>, rear: History<T>) -> Bool {
+  count = rear.marks.size - if rear.marks[rear.marks.size - 1].link is :gap { 1 } else { 0 }
+  tail = front.head_odometer() - front.length
+  @length == front.length + rear.length
+    and @marks.size == count + front.marks.size
+    and identical(@marks.items()[count..], front.marks.items())
+    and @marks[count].odometer == tail
+    and @marks[count].link is :gap
+    and every i in 0..count {
+      @marks[i].is_moved(rear.marks[i], tail - rear.head_odometer())
+    }
 }
 
 spec fn Mark.is_moved(self, before: Mark<T>, shift: Int) -> Bool {
