@@ -6,11 +6,20 @@ import ./history
 import ./reading { is_between }
 import ./trail { Distance, Follower, Handover, Trail }
 
-pub type Move = push(Distance) | carry_straight_on(Distance) | jump(Distance) | back_up(Distance)
+// Scripted steps
 
-// Makes a move, or leaves it out if it's refused.
-fn make(edit trail: Trail<Int>, move: Move, sample: Int) {
-  match move {
+// A theorem about any journey takes a list of steps. There are three kinds, and each includes the
+// one before it: a move of the leader, any edit of one trail, and any edit of a pair of trails.
+// Running a step leaves it out if it's refused.
+
+pub type LeaderStep =
+  | push(Distance)
+  | carry_straight_on(Distance)
+  | jump(Distance)
+  | back_up(Distance)
+
+fn LeaderStep.run(self, edit trail: Trail<Int>, sample: Int) {
+  match self {
     :push(distance) => trail.push(sample, distance)
     :carry_straight_on(distance) => trail.carry_straight_on(sample, distance)
     :jump(distance) => trail.jump(sample, distance)
@@ -18,14 +27,37 @@ fn make(edit trail: Trail<Int>, move: Move, sample: Int) {
   }
 }
 
-pub type Change = lead(Move, Int) | add(Distance) | move(Follower, Distance) | remove(Follower)
+// An index picks a follower from `cars`, to which each new one is added. Where a theorem takes that
+// list as a parameter, it may hold any Follower at all, even one that the trail doesn't know.
+pub type TrailStep =
+  | lead(step: LeaderStep, sample: Int)
+  | add_follower(Distance)
+  | move_follower(index: Int, distance: Distance)
+  | remove_follower(index: Int)
 
-fn apply(edit trail: Trail<Int>, change: Change) {
-  match change {
-    :lead(move, sample) => make(edit trail, move, sample)
-    :add(distance) => _ = trail.add_follower(distance)
-    :move(follower, distance) => trail.move_follower(follower, distance) catch _ {}
-    :remove(follower) => trail.remove_follower(follower) catch _ {}
+fn TrailStep.run(self, edit trail: Trail<Int>, edit cars: List<Follower>) {
+  match self {
+    :lead(step, sample) => step.run(edit trail, sample)
+    :add_follower(distance) => cars.push(trail.add_follower(distance))
+    :move_follower(index, distance) => {
+      trail.move_follower(cars.get(index) else return, distance) catch _ {}
+    }
+    :remove_follower(index) => trail.remove_follower(cars.get(index) else return) catch _ {}
+  }
+}
+
+pub type PairStep =
+  | alone(TrailStep)
+  | uncouple(cut: Int, sample: Int, name: Int)
+  | couple_as_front(joint: Int)
+  | couple_as_rear(joint: Int)
+
+fn PairStep.run(self, edit trail: Trail<Int>, edit cars: List<Follower>, edit other: Trail<Int>) {
+  match self {
+    :alone(step) => step.run(edit trail, edit cars)
+    :uncouple(cut, sample, name) => other = (trail.uncouple(cut, sample, name) catch _ { return }).0
+    :couple_as_front(joint) => _ = trail.couple(edit other, joint) catch _ {}
+    :couple_as_rear(joint) => _ = other.couple(edit trail, joint) catch _ {}
   }
 }
 
@@ -41,29 +73,34 @@ pub fn standing_still_moves_nobody(edit trail: Trail<Int>, samples: [Int]) {
   }
 }
 
-pub fn nobody_falls_off(edit trail: Trail<Int>, follower: Follower, moves: [(Move, Int)]) {
+pub fn nobody_falls_off(edit trail: Trail<Int>, follower: Follower, steps: [(LeaderStep, Int)]) {
   require trail.locate(follower) is not none
 
   claim trail.locate(follower) is not none
 
-  for (move, sample) in moves {
+  for (step, sample) in steps {
     invariant trail.locate(follower) is not none
 
-    make(edit trail, move, sample)
+    step.run(edit trail, sample)
   }
 }
 
 // Whatever happens after a follower is removed, it never finds, moves or removes another.
-pub fn a_removed_follower_stays_gone(edit trail: Trail<Int>, gone: Follower, changes: [Change]) {
+pub fn a_removed_follower_stays_gone(
+  edit trail: Trail<Int>,
+  gone: Follower,
+  edit cars: List<Follower>,
+  steps: [TrailStep],
+) {
   require trail.distance_of(gone) is not none
 
   claim succeeds and trail.distance_of(gone) is none and trail.locate(gone) is none
 
   trail.remove_follower(gone)
-  for change in changes {
+  for step in steps {
     invariant trail.has_given_out(gone) and trail.distance_of(gone) is none
 
-    apply(edit trail, change)
+    step.run(edit trail, edit cars)
   }
 }
 
@@ -98,38 +135,26 @@ pub fn strangers_are_never_equal(
   a.add_follower(distances.0) != b.add_follower(distances.1)
 }
 
-// What a game does to one train, with each follower picked by the order in which it was added.
-pub type Order = lead(Move, Int) | add(Distance) | move(Int, Distance) | remove(Int)
-
-fn obey(edit trail: Trail<Int>, edit cars: List<Follower>, order: Order) {
-  match order {
-    :lead(move, sample) => make(edit trail, move, sample)
-    :add(distance) => cars.push(trail.add_follower(distance))
-    :move(index, distance) => trail.move_follower(cars.get(index) else return, distance) catch _ {}
-    :remove(index) => trail.remove_follower(cars.get(index) else return) catch _ {}
-  }
-}
-
-// Two trails that differ only in their names are given the same orders, and give the same answers.
+// Two trails that differ only in their names take the same steps, and give the same answers.
 pub fn a_name_changes_no_answer(
   names: (Int, Int),
   start: Int,
   allowance: Distance,
-  orders: [Order],
+  steps: [TrailStep],
 ) -> ProofOnly<Bool> {
   claim result
 
   var a = Trail<Int>.new(start, allowance, names.0), a_cars = List<Follower>()
   var b = Trail<Int>.new(start, allowance, names.1), b_cars = List<Follower>()
-  for order in orders {
+  for step in steps {
     invariant a.is_twin_of(b) and a_cars.size == b_cars.size
     invariant every i in 0..a_cars.size { a_cars[i].is_twin_of(b_cars[i], (a.name, b.name)) }
 
-    obey(edit a, edit a_cars, order)
-    obey(edit b, edit b_cars, order)
+    step.run(edit a, edit a_cars)
+    step.run(edit b, edit b_cars)
 
     // Without this step, the search takes twice as long.
-    prove a.is_twin_of(b) by { cases order }
+    prove a.is_twin_of(b) by { cases step }
   }
 
   proof_only(
@@ -160,20 +185,20 @@ pub fn the_allowance_is_there(edit trail: Trail<Int>, distance: Distance, pieces
 
 // Each sample counts the jumps before it, so a reading across a jump would have two that differ.
 // The leader needn't go back through a jump when it backs up past one.
-pub fn no_jump_is_blended(take trail: Trail<Int>, moves: [Move]) -> Trail<Int> {
+pub fn no_jump_is_blended(take trail: Trail<Int>, steps: [LeaderStep]) -> Trail<Int> {
   proved require trail.length() == 0 or never_blends(trail)
 
   claim never_blends(result)
 
   var jumps: Int = (trail.at(0) else panic("a trail has a head")).behind
-  for move in moves {
+  for step in steps {
     invariant never_blends(trail) and trail.head() == jumps
 
-    if move is :jump(_) { jumps += 1 }
-    make(edit trail, move, jumps)
+    if step is :jump(_) { jumps += 1 }
+    step.run(edit trail, jumps)
 
     // Without this step, the proof takes a long search.
-    prove never_blends(trail) by { cases move }
+    prove never_blends(trail) by { cases step }
   }
 
   trail
@@ -275,7 +300,11 @@ pub fn a_straight_gains_at_most_one_sample(edit trail: Trail<Int>, moves: [(Dist
 }
 
 // Each exception is one counter, which no real run is long enough to fill.
-pub fn no_change_panics_or_hangs(edit trail: Trail<Int>, change: Change) {
+pub fn no_change_panics_or_hangs(
+  edit trail: Trail<Int>,
+  edit cars: List<Follower>,
+  step: TrailStep,
+) {
   claim never panics except [
     history.History.odometer_after,
     followers.Followers.new_id,
@@ -283,7 +312,7 @@ pub fn no_change_panics_or_hangs(edit trail: Trail<Int>, change: Change) {
   ]
   claim terminates
 
-  apply(edit trail, change)
+  step.run(edit trail, edit cars)
 }
 
 // However far the leader is asked to back up, it either does so or is refused.
@@ -304,17 +333,6 @@ pub fn no_other_call_panics_or_hangs(trail: Trail<Int>, follower: Follower, back
   _ = (trail.length(), trail.room_to_back_up(), trail.distance_of(follower), trail.locate(follower))
   if trail.at(back) is some(place) {
     _ = (place.fraction.to_float(), place.fraction.between(place.behind, place.ahead))
-  }
-}
-
-pub type Shunt = alone(Change) | uncouple(Int, Int, Int) | pick_up(Int) | be_picked_up(Int)
-
-fn shunt(edit trail: Trail<Int>, edit other: Trail<Int>, next: Shunt) {
-  match next {
-    :alone(change) => apply(edit trail, change)
-    :uncouple(cut, sample, name) => other = trail.uncouple(cut, sample, name).0
-    :pick_up(joint) => _ = trail.couple(edit other, joint)
-    :be_picked_up(joint) => _ = other.couple(edit trail, joint)
   }
 }
 
@@ -444,20 +462,26 @@ pub fn shunting_brings_nobody_back(
   edit trail: Trail<Int>,
   edit other: Trail<Int>,
   gone: Follower,
-  shunts: [Shunt],
+  edit cars: List<Follower>,
+  steps: [PairStep],
 ) {
   proved require trail.has_given_out(gone) and trail.distance_of(gone) is none
 
   claim trail.distance_of(gone) is none
 
-  for next in shunts {
+  for step in steps {
     invariant trail.has_given_out(gone) and trail.distance_of(gone) is none
 
-    shunt(edit trail, edit other, next) catch _ {}
+    step.run(edit trail, edit cars, edit other)
   }
 }
 
-pub fn no_shunt_panics_or_hangs(edit trail: Trail<Int>, edit other: Trail<Int>, next: Shunt) {
+pub fn no_shunt_panics_or_hangs(
+  edit trail: Trail<Int>,
+  edit other: Trail<Int>,
+  edit cars: List<Follower>,
+  step: PairStep,
+) {
   claim never panics except [
     history.History.odometer_after,
     history.rebased,
@@ -466,5 +490,5 @@ pub fn no_shunt_panics_or_hangs(edit trail: Trail<Int>, edit other: Trail<Int>, 
   ]
   claim terminates
 
-  shunt(edit trail, edit other, next)
+  step.run(edit trail, edit cars, edit other)
 }
