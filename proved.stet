@@ -1,12 +1,15 @@
 // The harms that must never happen, in terms of what a caller sees. This file is only here for its
 // proofs, and the package's users can't import it.
+//
+// The theorems are grouped by rule. What a single call does is claimed on that call in trail.stet,
+// which also has unreachable_samples_are_gone, since that reads a trail's private fields.
 import sorted
 import ./followers
 import ./history
 import ./reading { is_between }
 import ./trail { Distance, Follower, Handover, Trail }
 
-// Scripted steps
+// ---- Scripted steps ----
 
 // A theorem about any journey takes a list of steps. There are three kinds, and each includes the
 // one before it: a move of the leader, any edit of one trail, and any edit of a pair of trails.
@@ -61,6 +64,43 @@ fn PairStep.run(self, edit trail: Trail<Int>, edit cars: List<Follower>, edit ot
   }
 }
 
+// ---- A follower goes exactly where its leader went ----
+
+// The leader goes up and down a line at any speeds, and each sample is its position. Every reading
+// then blends to exactly the leader's position, less the distance that was asked for. Each speed
+// comes with a choice of how to go forward.
+pub fn readings_are_exact(take trail: Trail<Int>, speeds: [(Int, Bool)]) -> Trail<Int> {
+  proved require trail.length() == 0 and trail.head() == 0
+
+  claim is_exact(result)
+
+  var position = 0
+  for (speed, is_straight) in speeds {
+    invariant is_exact(trail) and trail.head() == position
+
+    if speed >= 0 and is_straight {
+      trail.carry_straight_on(position + speed, speed)
+    } else if speed >= 0 {
+      trail.push(position + speed, speed)
+    } else {
+      trail.back_up(position + speed, -speed) catch _ { continue }
+    }
+
+    position += speed
+  }
+
+  trail
+}
+
+spec fn is_exact(trail: Trail<Int>) -> Bool {
+  every back in 0..=trail.length() {
+    trail.at(back) is some(place)
+      and place.behind + place.fraction.numerator == trail.head() - back
+      and ((place.fraction.numerator == 0 and place.ahead == place.behind)
+        or place.ahead - place.behind == place.fraction.denominator)
+  }
+}
+
 pub fn standing_still_moves_nobody(edit trail: Trail<Int>, samples: [Int]) {
   claim succeeds
   claim every follower: Follower {
@@ -73,6 +113,55 @@ pub fn standing_still_moves_nobody(edit trail: Trail<Int>, samples: [Int]) {
   }
 }
 
+// ---- No jump is blended ----
+
+// Each sample counts the jumps before it, so a reading across a jump would have two that differ.
+// The leader needn't go back through a jump when it backs up past one.
+pub fn no_jump_is_blended(take trail: Trail<Int>, steps: [LeaderStep]) -> Trail<Int> {
+  proved require trail.length() == 0 or never_blends(trail)
+
+  claim never_blends(result)
+
+  var jumps: Int = (trail.at(0) else panic("a trail has a head")).behind
+  for step in steps {
+    invariant never_blends(trail) and trail.head() == jumps
+
+    if step is :jump(_) { jumps += 1 }
+    step.run(edit trail, jumps)
+
+    // Without this step, the proof takes a long search.
+    prove never_blends(trail) by { cases step }
+  }
+
+  trail
+}
+
+// With no_jump_is_blended, this covers any mix of moves and shunting.
+pub fn shunting_blends_no_jump(
+  edit front: Trail<Int>,
+  edit other: Trail<Int>,
+  cut: Int,
+  joint: Int,
+  sample: Int,
+  name: Int,
+) -> Trail<Int> {
+  proved require never_blends(front) and never_blends(other)
+
+  claim never_blends(front) and never_blends(other)
+  claim if succeeds { never_blends(result) }
+
+  _ = front.couple(edit other, joint) catch _ {}
+  front.uncouple(cut, sample, name).0
+}
+
+spec fn never_blends(trail: Trail<Int>) -> Bool {
+  every back in 0..=trail.length() {
+    trail.at(back) is some(place) and place.behind == place.ahead
+  }
+}
+
+// ---- Trimming keeps enough ----
+
 pub fn nobody_falls_off(edit trail: Trail<Int>, follower: Follower, steps: [(LeaderStep, Int)]) {
   require trail.locate(follower) is not none
 
@@ -84,6 +173,26 @@ pub fn nobody_falls_off(edit trail: Trail<Int>, follower: Follower, steps: [(Lea
     step.run(edit trail, sample)
   }
 }
+
+// The leader goes far enough that every follower is the allowance past the tail. Whatever that
+// trims, it can then back up by the whole allowance, in any number of pieces.
+pub fn the_allowance_is_there(edit trail: Trail<Int>, distance: Distance, pieces: [Distance]) {
+  proved require trail.allowance <= trail.length() + distance
+  proved require every follower: Follower {
+    (trail.distance_of(follower) else 0) + trail.allowance <= trail.length() + distance
+  }
+
+  claim if pieces.sum() <= old trail.allowance { succeeds }
+
+  trail.push(0, distance)
+  for done, piece in pieces {
+    invariant trail.room_to_back_up() >= old trail.allowance - pieces[..done].sum()
+
+    trail.back_up(0, piece)
+  }
+}
+
+// ---- A follower that has left stays gone ----
 
 // Whatever happens after a follower is removed, it never finds, moves or removes another.
 pub fn a_removed_follower_stays_gone(
@@ -103,6 +212,28 @@ pub fn a_removed_follower_stays_gone(
     step.run(edit trail, edit cars)
   }
 }
+
+// A follower that has left a trail, by being removed or handed over, doesn't come back to it in a
+// later shunt, whichever end of a coupling the trail is.
+pub fn shunting_brings_nobody_back(
+  edit trail: Trail<Int>,
+  edit other: Trail<Int>,
+  gone: Follower,
+  edit cars: List<Follower>,
+  steps: [PairStep],
+) {
+  proved require trail.has_given_out(gone) and trail.distance_of(gone) is none
+
+  claim trail.distance_of(gone) is none
+
+  for step in steps {
+    invariant trail.has_given_out(gone) and trail.distance_of(gone) is none
+
+    step.run(edit trail, edit cars, edit other)
+  }
+}
+
+// ---- A trail's name keeps strangers out, and changes no answer ----
 
 // A follower never reads, moves or removes anything on a trail with another name. The two trails
 // may be in any state, and no method changes a name, so this holds whatever they've been through.
@@ -165,85 +296,7 @@ pub fn a_name_changes_no_answer(
   )
 }
 
-// The leader goes far enough that every follower is the allowance past the tail. Whatever that
-// trims, it can then back up by the whole allowance, in any number of pieces.
-pub fn the_allowance_is_there(edit trail: Trail<Int>, distance: Distance, pieces: [Distance]) {
-  proved require trail.allowance <= trail.length() + distance
-  proved require every follower: Follower {
-    (trail.distance_of(follower) else 0) + trail.allowance <= trail.length() + distance
-  }
-
-  claim if pieces.sum() <= old trail.allowance { succeeds }
-
-  trail.push(0, distance)
-  for done, piece in pieces {
-    invariant trail.room_to_back_up() >= old trail.allowance - pieces[..done].sum()
-
-    trail.back_up(0, piece)
-  }
-}
-
-// Each sample counts the jumps before it, so a reading across a jump would have two that differ.
-// The leader needn't go back through a jump when it backs up past one.
-pub fn no_jump_is_blended(take trail: Trail<Int>, steps: [LeaderStep]) -> Trail<Int> {
-  proved require trail.length() == 0 or never_blends(trail)
-
-  claim never_blends(result)
-
-  var jumps: Int = (trail.at(0) else panic("a trail has a head")).behind
-  for step in steps {
-    invariant never_blends(trail) and trail.head() == jumps
-
-    if step is :jump(_) { jumps += 1 }
-    step.run(edit trail, jumps)
-
-    // Without this step, the proof takes a long search.
-    prove never_blends(trail) by { cases step }
-  }
-
-  trail
-}
-
-spec fn never_blends(trail: Trail<Int>) -> Bool {
-  every back in 0..=trail.length() {
-    trail.at(back) is some(place) and place.behind == place.ahead
-  }
-}
-
-// The leader goes up and down a line at any speeds, and each sample is its position. Every reading
-// then blends to exactly the leader's position, less the distance that was asked for. Each speed
-// comes with a choice of how to go forward.
-pub fn readings_are_exact(take trail: Trail<Int>, speeds: [(Int, Bool)]) -> Trail<Int> {
-  proved require trail.length() == 0 and trail.head() == 0
-
-  claim is_exact(result)
-
-  var position = 0
-  for (speed, is_straight) in speeds {
-    invariant is_exact(trail) and trail.head() == position
-
-    if speed >= 0 and is_straight {
-      trail.carry_straight_on(position + speed, speed)
-    } else if speed >= 0 {
-      trail.push(position + speed, speed)
-    } else {
-      trail.back_up(position + speed, -speed) catch _ { continue }
-    }
-
-    position += speed
-  }
-
-  trail
-}
-
-spec fn is_exact(trail: Trail<Int>) -> Bool {
-  every back in 0..=trail.length() {
-    trail.at(back) is some(place)
-      and place.behind + place.fraction.numerator == trail.head() - back
-      and ((place.fraction.numerator == 0 and place.ahead == place.behind)
-        or place.ahead - place.behind == place.fraction.denominator)
-  }
-}
+// ---- Carrying straight on saves samples, and loses no track ----
 
 // Returns a copy of the trail that went forward instead.
 pub fn carrying_on_keeps_as_much_as_a_push(
@@ -299,60 +352,7 @@ pub fn a_straight_gains_at_most_one_sample(edit trail: Trail<Int>, moves: [(Dist
   }
 }
 
-// Each exception is one counter, which no real run is long enough to fill.
-pub fn no_change_panics_or_hangs(
-  edit trail: Trail<Int>,
-  edit cars: List<Follower>,
-  step: TrailStep,
-) {
-  claim never panics except [
-    history.History.odometer_after,
-    followers.Followers.new_id,
-    sorted.SortedMap.count_one_more,
-  ]
-  claim terminates
-
-  step.run(edit trail, edit cars)
-}
-
-// However far the leader is asked to back up, it either does so or is refused.
-pub fn backing_up_has_an_answer(edit trail: Trail<Int>, sample: Int, distance: Int) {
-  require distance >= 0
-
-  claim fails == (distance > (old trail).room_to_back_up())
-  claim never panics except [history.History.odometer_after]
-
-  trail.back_up(sample, distance)
-}
-
-pub fn no_other_call_panics_or_hangs(trail: Trail<Int>, follower: Follower, back: Int) {
-  claim never panics
-  claim terminates
-
-  _ = Trail<Int>.new(0, trail.allowance, trail.name)
-  _ = (trail.length(), trail.room_to_back_up(), trail.distance_of(follower), trail.locate(follower))
-  if trail.at(back) is some(place) {
-    _ = (place.fraction.to_float(), place.fraction.between(place.behind, place.ahead))
-  }
-}
-
-// Whether a follower is now on exactly one of two trails: where it was, or listed once on the
-// other.
-spec fn is_on_one_trail(
-  follower: Follower,
-  left: Trail<Int>,
-  joined: Trail<Int>,
-  list: [Handover],
-) -> Bool {
-  (left.distance_of(follower) is none) == (any car in list { car.was == follower })
-    and joined.distance_of(follower) is none
-    and (every car in list {
-      joined.distance_of(car.now) is not none and left.distance_of(car.now) is none
-    })
-    and every j in 0..list.size {
-      every i in 0..j { list[i].was != list[j].was and list[i].now != list[j].now }
-    }
-}
+// ---- Shunting keeps every car ----
 
 pub fn uncoupling_keeps_every_car(
   edit train: Trail<Int>,
@@ -412,6 +412,24 @@ pub fn coupling_keeps_every_car(
   front.couple(edit rear, joint)
 }
 
+// Whether a follower is now on exactly one of two trails: where it was, or listed once on the
+// other.
+spec fn is_on_one_trail(
+  follower: Follower,
+  left: Trail<Int>,
+  joined: Trail<Int>,
+  list: [Handover],
+) -> Bool {
+  (left.distance_of(follower) is none) == (any car in list { car.was == follower })
+    and joined.distance_of(follower) is none
+    and (every car in list {
+      joined.distance_of(car.now) is not none and left.distance_of(car.now) is none
+    })
+    and every j in 0..list.size {
+      every i in 0..j { list[i].was != list[j].was and list[i].now != list[j].now }
+    }
+}
+
 // Returns the lists of the cars that were dropped, and of those that were picked up.
 pub fn coupling_undoes_uncoupling(
   edit train: Trail<Int>,
@@ -438,42 +456,22 @@ pub fn coupling_undoes_uncoupling(
   (dropped, train.couple(edit rear, cut))
 }
 
-// With no_jump_is_blended, this covers any mix of moves and shunting.
-pub fn shunting_blends_no_jump(
-  edit front: Trail<Int>,
-  edit other: Trail<Int>,
-  cut: Int,
-  joint: Int,
-  sample: Int,
-  name: Int,
-) -> Trail<Int> {
-  proved require never_blends(front) and never_blends(other)
+// ---- No call panics or hangs ----
 
-  claim never_blends(front) and never_blends(other)
-  claim if succeeds { never_blends(result) }
-
-  _ = front.couple(edit other, joint) catch _ {}
-  front.uncouple(cut, sample, name).0
-}
-
-// A follower that has left a trail, by being removed or handed over, doesn't come back to it in a
-// later shunt, whichever end of a coupling the trail is.
-pub fn shunting_brings_nobody_back(
+// Each exception is one counter, which no real run is long enough to fill.
+pub fn no_change_panics_or_hangs(
   edit trail: Trail<Int>,
-  edit other: Trail<Int>,
-  gone: Follower,
   edit cars: List<Follower>,
-  steps: [PairStep],
+  step: TrailStep,
 ) {
-  proved require trail.has_given_out(gone) and trail.distance_of(gone) is none
+  claim never panics except [
+    history.History.odometer_after,
+    followers.Followers.new_id,
+    sorted.SortedMap.count_one_more,
+  ]
+  claim terminates
 
-  claim trail.distance_of(gone) is none
-
-  for step in steps {
-    invariant trail.has_given_out(gone) and trail.distance_of(gone) is none
-
-    step.run(edit trail, edit cars, edit other)
-  }
+  step.run(edit trail, edit cars)
 }
 
 pub fn no_shunt_panics_or_hangs(
@@ -491,4 +489,25 @@ pub fn no_shunt_panics_or_hangs(
   claim terminates
 
   step.run(edit trail, edit cars, edit other)
+}
+
+// However far the leader is asked to back up, it either does so or is refused.
+pub fn backing_up_has_an_answer(edit trail: Trail<Int>, sample: Int, distance: Int) {
+  require distance >= 0
+
+  claim fails == (distance > (old trail).room_to_back_up())
+  claim never panics except [history.History.odometer_after]
+
+  trail.back_up(sample, distance)
+}
+
+pub fn no_other_call_panics_or_hangs(trail: Trail<Int>, follower: Follower, back: Int) {
+  claim never panics
+  claim terminates
+
+  _ = Trail<Int>.new(0, trail.allowance, trail.name)
+  _ = (trail.length(), trail.room_to_back_up(), trail.distance_of(follower), trail.locate(follower))
+  if trail.at(back) is some(place) {
+    _ = (place.fraction.to_float(), place.fraction.between(place.behind, place.ahead))
+  }
 }
