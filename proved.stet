@@ -458,7 +458,14 @@ pub fn coupling_undoes_uncoupling(
 
 // ---- No call panics or hangs ----
 
-// Each exception is one counter, which no real run is long enough to fill.
+// Each exception is the overflow of a number that no real run is long enough to fill:
+// - odometer_after adds a move to the 128-bit odometer.
+// - rebased converts the rear's odometers to the front's, so only coupling needs it. Nothing bounds
+//   either trail's odometer, so the result can't be proved to fit.
+// - new_id counts the followers that a trail has ever given out.
+// - count_one_more counts the entries of a SortedMap, up to 2^48. Followers.by_distance has one for
+//   each follower that's on the trail now.
+
 pub fn no_change_panics_or_hangs(
   edit trail: Trail<Int>,
   edit cars: List<Follower>,
@@ -496,7 +503,7 @@ pub fn backing_up_has_an_answer(edit trail: Trail<Int>, sample: Int, distance: I
   require distance >= 0
 
   claim fails == (distance > (old trail).room_to_back_up())
-  claim never panics except [history.History.odometer_after]
+  claim never panics
 
   trail.back_up(sample, distance)
 }
