@@ -25,8 +25,8 @@ type Link = stretch(Fraction) | gap
 // point. The link keeps its full distance, so what's left of the stretch reads as it always did.
 type Mark<T: Owned> { sample: T, odometer: i128, link: Link }
 
-// The marks go from the oldest to the head. The path can be read up to `length` behind the head,
-// which may be too much for an Int until the path is trimmed.
+// The marks go from the oldest to the head. The path can be read back to its tail, which is
+// `length` behind the head. That may be too much for an Int until the path is trimmed.
 pub type History<T: Owned> { marks: Deque<Mark<T>>, peak: Peak, pub readonly length: i128 }
   claim @marks.size > 0 and @length >= 0
   claim @marks[0].odometer <= @marks[@marks.size - 1].odometer - @length
@@ -75,12 +75,8 @@ pub fn History.lengthen(edit self, take sample: T, distance: Distance) {
       and @newest().link is :stretch(start)
       and distance <= max_distance - start.denominator {
     longer = Fraction { ..start, denominator: start.denominator + distance }
-    @marks[@marks.size - 1] = Mark {
-      sample,
-      odometer: @odometer_after(distance),
-      link: :stretch(longer),
-    }
-
+    odometer = @odometer_after(distance)
+    @marks[@marks.size - 1] = Mark { sample, odometer, link: :stretch(longer) }
     @length += distance
   } else {
     @advance(sample, distance)
@@ -235,8 +231,10 @@ fn History.prepend<T: Owned + Copy>(edit self, rear: History<T>) {
     }
 
     mark = rear.marks[index]
-    odometer = rebased(mark.odometer, from: rear.head_odometer(), to: tail)
-    @marks.push_front(Mark { ..mark, odometer })
+    @marks.push_front(Mark {
+      ..mark,
+      odometer: rebased(mark.odometer, from: rear.head_odometer(), to: tail),
+    })
   }
 
   @length += rear.length
@@ -326,7 +324,8 @@ fn History.last_mark_up_to(self, target: i128) -> Int {
 }
 
 // The claims above are written in terms of these definitions, which are never compiled. They spell
-// out the newest mark for themselves, so that they'd catch a slip in `newest`.
+// out the newest mark and the tail, since a slip in a shared helper would change both them and the
+// code that they check.
 
 pub spec fn History.head(self) -> T { @marks[@marks.size - 1].sample }
 
@@ -426,7 +425,7 @@ spec fn is_in_order<T: Owned>(marks: [Mark<T>]) -> Bool {
     }
 }
 
-// Whether the only marks that share a place are the end of a stretch and one jump from there.
+// Whether the only marks that share a place are the end of a stretch and of one gap after it.
 spec fn is_spread_out<T: Owned>(marks: [Mark<T>]) -> Bool {
   every i in 1..marks.size {
     if marks[i - 1].odometer == marks[i].odometer {
