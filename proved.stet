@@ -504,6 +504,7 @@ pub fn backing_up_has_an_answer(edit trail: Trail<Int>, sample: Int, distance: I
 
   claim fails == (distance > (old trail).room_to_back_up())
   claim never panics
+  claim terminates
 
   trail.back_up(sample, distance)
 }
