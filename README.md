@@ -159,9 +159,9 @@ These hold for any journey:
 
 - **Followers don't drift.** `push`, `jump` and `back_up` shift the kept path by exactly their distance, and a new stretch reads as its two samples and the exact fraction. Pushing, carrying straight on or backing up by 0 changes nothing. `between` is exact apart from rounding down, and `to_float` is from 0 to 1 and right to about 15 digits.
 - **No reading blends across a joint, or a jump that you report,** even when the leader backs up over it.
-- **Trimming keeps just enough.** It leaves the farthest follower's distance plus the allowance, or everything if there's less. Backing up is refused exactly when there's no room, and no move of the leader takes a follower off the trail. Every sample that's kept shows in some reading, and there are at most `2 * length() + 1`.
+- **Trimming keeps just enough.** It leaves the farthest follower's distance plus the allowance, or everything if there's less. Once it's that long, the leader can back up by the whole allowance, in any pieces. Backing up is refused exactly when it's by more than the room, and no move of the leader takes a follower off the trail. Every sample that's kept shows in some reading, and there are at most `2 * length() + 1`.
 - **Followers aren't mixed up.** Adding, moving or removing one changes neither the path nor any other. A `Follower` that has left a trail, or came from one with a different name, stays unknown to it. Apart from shunting, a trail's name changes none of its readings, its length or its room.
-- **Carrying straight on leaves the same head, length and room as `push`.** After a push of more than 0, the two read as one push of the whole distance. Any number of calls in a row add at most one sample. Those last two hold up to the denominator's limit.
+- **Carrying straight on leaves the same head, length and room as `push`.** Pushing and then carrying straight on, each by more than 0, reads as one push of the whole distance. Any number of calls in a row add at most one sample. Those last two hold up to the denominator's limit.
 - **Shunting gives the paths, lists and refusals described above.** It loses or duplicates no follower, and changes no follower's reading, apart from one at the rear's head. Uncoupling and at once coupling at the same distance gives back every reading, each car's distance, the length and the room.
 - **A refused call changes nothing.** With distances in range, no call hangs, and none panics unless the 128-bit odometer or a count of followers overflows.
 
