@@ -42,39 +42,15 @@ proof fn History.marks_take_room(self, index: Int) {
   if index > 2 { @marks_take_room(index - 2) }
 }
 
+// Putting marks before the front's changes only the index of the one that a reading finds. The
+// rear's marks keep their indexes, and if its head was left out, the joint's mark stands in.
 proof fn History.reads_as_its_parts(self, front: History<T>, rear: History<T>) {
   require @is_joined(front, rear), front.length <= Int.max_value()
 
   spec joint = Int(front.length)
 
-  claim every back in 0..=joint { identical(@at(back), front.at(back)) } by {
-    @reads_as_front(front, back)
-  }
-
+  claim every back in 0..=joint { identical(@at(back), front.at(back)) }
   claim every back in joint + 1..=min(@length, Int.max_value()) {
     identical(@at(back), rear.at(back - joint))
-  } by {
-    @reads_as_rear(front, rear, back)
   }
-}
-
-// Putting marks before the front's changes only the index of the one that a reading finds.
-proof fn History.reads_as_front(self, front: History<T>, back: Int) {
-  require 0 <= back <= min(front.length, Int.max_value()), front.length <= @length
-  require front.marks.size <= @marks.size
-  require identical(@marks.items()[@marks.size - front.marks.size..], front.marks.items())
-
-  claim identical(@at(back), front.at(back))
-}
-
-// The rear's marks keep their indexes. If its head was left out, the joint's mark stands in.
-proof fn History.reads_as_rear(self, front: History<T>, rear: History<T>, back: Int) {
-  require @is_joined(front, rear), front.length < back <= min(@length, Int.max_value())
-
-  spec back_on_rear = back - Int(front.length)
-
-  claim identical(@at(back), rear.at(back_on_rear))
-
-  spec index = rear.last_mark_up_to(rear.head_odometer() - back_on_rear)
-  prove @last_mark_up_to(@head_odometer() - back) == index
 }
